@@ -1,0 +1,49 @@
+// Tests the library as a C program sees it. The growth rules have their own tests in tests/.
+#include <stdio.h>
+#include <stdlib.h>
+#include <string.h>
+#include "tulips.h"
+
+#define EXPECT(condition) \
+  do { \
+    if (!(condition)) { \
+      fprintf(stderr, "test.c:%d: failed: %s\n", __LINE__, #condition); \
+      exit(1); \
+    } \
+  } while (0)
+
+static const tulips_Variety favorite = {
+  .tag = 7, .flowering_weight = 15000, .cold_days = 98, .warmth_to_bloom = 300, .max_offsets = 2,
+};
+
+// Makes a garden in which bulb 0 has just been planted.
+static void begin(tulips_Garden *garden) {
+  tulips_Garden_new(&(tulips_Date){.year = 2027, .month = 10, .day = 15}, garden);
+  tulips_IntOrProblem bought = tulips_Garden_buy(garden, &favorite, 35000);
+  EXPECT(bought.kind == tulips_IntOrProblem_ok && bought.ok == 0);
+  tulips_Spot spot = {.x = 10, .y = 20, .depth = 15};
+  EXPECT(tulips_Garden_plant(garden, 0, &spot).kind == tulips_NothingOrProblem_ok);
+}
+
+static void test_a_mistake_keeps_the_garden(void) {
+  tulips_Garden garden;
+  begin(&garden);
+
+  tulips_IntOrProblem bought = tulips_Garden_buy(&garden, &favorite, INT64_MAX);
+  EXPECT(bought.kind == tulips_IntOrProblem_failed && bought.failed == tulips_Problem_bad_weight);
+
+  tulips_BulbOrProblem record = tulips_Garden_record(&garden, -1);
+  EXPECT(record.kind == tulips_BulbOrProblem_failed);
+  tulips_Str message = tulips_Problem_describe(record.failed);
+  const char *expected = "no bulb has that number";
+  EXPECT(message.size == strlen(expected) && memcmp(message.data, expected, message.size) == 0);
+
+  tulips_BulbSlice bulbs = tulips_Garden_records(&garden);
+  EXPECT(bulbs.size == 1 && bulbs.data[0].spot.is_some && bulbs.data[0].spot.value.y == 20);
+  tulips_drop_Garden(&garden);
+}
+
+int main(void) {
+  test_a_mistake_keeps_the_garden();
+  puts("The C tests passed.");
+}

@@ -1,0 +1,14 @@
+// Why a call was refused. A call that's refused changes nothing.
+//
+// Numbers from the gardener are plain Ints, which each call tests for itself. A ranged type would
+// stop the call instead, and in C that costs her the whole garden.
+pub table Problem | message: Str {
+  bad_variety     | "a trait of the variety is out of range"
+  bad_weight      | "a bulb has to weigh from 1 mg to 1 kg"
+  bad_spot        | "a spot has to be 1 to 100 cm deep, and within 100 km"
+  unknown_bulb    | "no bulb has that number"
+  not_in_shed     | "that bulb isn't in the shed"
+}
+
+// Returns a message for the gardener. It's never freed, and has no zero byte after it.
+export fn Problem.describe(self) -> Str { @message }

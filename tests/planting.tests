@@ -1,0 +1,54 @@
+import ../spot { Spot }
+import ../variety { Variety }
+import ./helpers { favorite, october_garden, spot_at }
+
+test "bought bulbs are numbered in order, and stay in the shed until they're planted" {
+  var garden = october_garden()
+  expect garden.buy(favorite, 35_000) == 0
+  expect garden.buy(favorite, 20_000) == 1
+  garden.plant(1, spot_at(30))
+  expect garden.records().map(bulb => bulb.weight) == [35_000, 20_000]
+  expect garden.record(0).spot is none
+  expect garden.record(1).spot == spot_at(30)
+}
+
+test "a bulb can't be planted twice, or before it's bought" {
+  var garden = october_garden()
+  garden.plant(garden.buy(favorite, 35_000), spot_at(0))
+  expect garden.plant(0, spot_at(30)) fails :not_in_shed
+  expect garden.plant(each(-1, 1), spot_at(30)) fails :unknown_bulb
+}
+
+test "a weight that's out of range is refused" {
+  var garden = october_garden()
+  expect garden.buy(favorite, each(-1, 0, 1_000_001)) fails :bad_weight
+  expect garden.buy(favorite, each(1, 1_000_000)) == 0
+}
+
+test "a trait that's out of range is refused" {
+  var garden = october_garden()
+  variety = each(
+    Variety { ..favorite, flowering_weight: 0 },
+    Variety { ..favorite, flowering_weight: 1_000_001 },
+    Variety { ..favorite, cold_days: -1 },
+    Variety { ..favorite, cold_days: 366 },
+    Variety { ..favorite, warmth_to_bloom: 0 },
+    Variety { ..favorite, warmth_to_bloom: 1001 },
+    Variety { ..favorite, max_offsets: -1 },
+    Variety { ..favorite, max_offsets: 6 },
+  )
+
+  expect garden.buy(variety, 35_000) fails :bad_variety
+}
+
+test "a spot that's out of range is refused" {
+  var garden = october_garden()
+  id = garden.buy(favorite, 35_000)
+  spot = each(spot_at(0, depth: 0), spot_at(0, depth: 101), spot_at(10_000_001), Spot {
+    x: 0,
+    y: Int.min_value(),
+    depth: 15,
+  })
+
+  expect garden.plant(id, spot) fails :bad_spot
+}
