@@ -1,24 +1,110 @@
 // The life of one bulb, which lasts about a year.
 
+import time { Date }
 import ./spot { Spot }
 import ./variety { Milligrams, Variety }
+import ./weather { Weather, is_cold, season_of }
 
 // Bulbs are numbered from 0, in the order that they were bought or formed.
 pub type BulbId = Int
 
+pub type Stage =
+  // Dormant until 1 September.
+  | resting
+  // Counting the winter's cold, and then the spring's warmth.
+  | waiting
+  | in_leaf
+  // Dead, because it hadn't sprouted by 1 June.
+  | missed_spring
+  // Dead, because its reserves ran out before its shoot reached the light.
+  | too_deep
+
+pub type Flower =
+  // It hasn't sprouted.
+  | undecided
+  | too_small
+  // It was large enough, but sprouted before it had its variety's cold.
+  | too_little_cold
+  | bud
+
 // All that's known about one bulb.
 pub data Bulb {
   variety: Variety,
-  // What it weighed when it was bought or formed.
+  // What it weighed when it was bought or formed, in milligrams.
   weight: Milligrams,
   // The part of that weight that it hasn't spent yet.
   reserves: Milligrams,
   // Where it's planted, or none if it's in the shed.
   spot: Spot? = none,
+  stage: Stage,
+  flower: Flower = :undecided,
+  // The days at 9 °C or below that it had while it was waiting.
+  cold_days: Int = 0,
+  // Tenths of a degree-day above 0 °C, counted toward sprouting and then again from that day.
+  warmth: Int = 0,
+  leaves: Int = 0,
+  // The area of all of its leaves, in square millimeters.
+  leaf_area: Int = 0,
 }
 
-pub fn Bulb.bought(variety: Variety, weight: Milligrams) -> Bulb {
-  Bulb { variety, weight, reserves: weight }
+const shoot_cost_per_cm = 40
+const leaf_area_per_milligram = 2
+
+pub fn Bulb.bought(variety: Variety, weight: Milligrams, today: Date) -> Bulb {
+  stage: Stage = if season_of(today) is :summer { :resting } else { :waiting }
+  Bulb { variety, weight, reserves: weight, stage }
 }
 
-pub fn Bulb.is_in_shed(self) -> Bool { @spot is none }
+pub fn Bulb.is_dormant(self) -> Bool { @stage is :resting | :waiting }
+pub fn Bulb.is_in_shed(self) -> Bool { @is_dormant() and @spot is none }
+pub fn Bulb.is_large_enough(self) -> Bool { @weight >= @variety.flowering_weight }
+fn Bulb.has_had_its_cold(self) -> Bool { @cold_days >= @variety.cold_days }
+
+pub fn Bulb.pass_day(edit self, today: Date, weather: Weather) {
+  season = season_of(today)
+  if @stage is :resting and season is :winter { @stage = :waiting }
+  if @stage is :waiting and season is :summer { @stage = :missed_spring }
+
+  // A dormant bulb still breathes.
+  if @is_dormant() { @reserves -= @reserves / 1000 }
+
+  if @stage is :waiting {
+    if is_cold(if @spot is none { weather.shed } else { weather.outdoors }) { @cold_days += 1 }
+    if season is :spring and @spot is some(spot) { @push_shoot(spot.depth, weather) }
+  }
+}
+
+fn Bulb.push_shoot(edit self, depth: Int, weather: Weather) {
+  @warmth += weather.warmth()
+
+  // A bulb that's short of cold is slow to start, which gives it more time to get some.
+  degree_days = (100 + 5 * depth) * if @has_had_its_cold() { 1 } else { 2 }
+  if @warmth >= degree_days * 10 { @sprout(depth) }
+}
+
+// Spends the reserves on a shoot, then half of the rest on leaves, and half again on any flower.
+fn Bulb.sprout(edit self, depth: Int) {
+  shoot_cost = depth * shoot_cost_per_cm
+  if shoot_cost >= @reserves {
+    (@stage, @reserves) = (:too_deep, 0)
+    return
+  }
+
+  @reserves -= shoot_cost
+  leaf_cost = @reserves / 2
+  @reserves -= leaf_cost
+  @leaf_area = leaf_cost * leaf_area_per_milligram
+
+  @flower = flower_for(@is_large_enough(), @has_had_its_cold())
+  if @flower is :bud { @reserves -= @reserves / 2 }
+
+  // A tulip that won't flower puts up one broad leaf.
+  @leaves = if @flower is :bud { 4 } else { 1 }
+  (@stage, @warmth) = (:in_leaf, 0)
+}
+
+table flower_for(is_large_enough: Bool, has_had_its_cold: Bool) -> Flower {
+  false | _     => :too_small
+  true  | false => :too_little_cold
+  true  | true  => :bud
+}

@@ -5,6 +5,7 @@ import ./bulb { Bulb, BulbId }
 import ./problem { Problem }
 import ./spot { Spot }
 import ./variety { Milligrams, Variety, max_bought_weight }
+import ./weather { Weather }
 
 // Every bulb that the gardener has ever had, in the ground or in the shed.
 pub type Garden { today: Date, bulbs: List<Bulb> = [] }
@@ -29,7 +30,7 @@ export fn Garden.buy(edit self, variety: Variety, weight: Milligrams) -> BulbId 
 
   if not variety.is_valid() { fail :bad_variety }
   if not 1 <= weight <= max_bought_weight { fail :bad_weight }
-  @bulbs.push(Bulb.bought(variety, weight))
+  @bulbs.push(Bulb.bought(variety, weight, @today))
   @bulbs.size - 1
 }
 
@@ -40,4 +41,14 @@ export fn Garden.plant(edit self, id: BulbId, spot: Spot) fails Problem {
   if not @record(id).is_in_shed() { fail :not_in_shed }
   if not spot.is_valid() { fail :bad_spot }
   @bulbs[id].spot = spot
+}
+
+// Takes every bulb through today's weather, and moves on to tomorrow.
+export fn Garden.pass_day(edit self, weather: Weather) fails Problem {
+  claim if fails { identical(self, old self) }
+
+  if not weather.is_valid() { fail :bad_weather }
+  tomorrow = @today.plus_days(1) else fail :calendar_ended
+  for edit bulb in @bulbs { bulb.pass_day(@today, weather) }
+  @today = tomorrow
 }

@@ -1,7 +1,9 @@
 import time { Date }
+import ../bulb { BulbId }
 import ../spot { Spot }
 import ../tulips { Garden }
 import ../variety { Variety }
+import ../weather { Weather }
 
 pub const favorite = Variety {
   tag: 7,
@@ -18,3 +20,30 @@ pub fn date(year: Int, month: Int, day: Int) -> Date {
 pub fn spot_at(x: Int, depth: Int = 15) -> Spot { Spot { x, y: 0, depth } }
 
 pub fn october_garden() -> Garden { Garden.new(date(2027, 10, 15)) }
+
+pub fn buy_and_plant(edit garden: Garden, weight: Int = 35_000, spot: Spot = spot_at(0)) -> BulbId {
+  id = garden.buy(favorite, weight)
+  garden.plant(id, spot)
+  id
+}
+
+// A day at the given temperature, with a heated shed.
+pub fn day_at(outdoors: Int) -> Weather { Weather { outdoors, shed: 170, sunshine: 300 } }
+
+pub fn pass_days(edit garden: Garden, days: Int, weather: Weather) {
+  for _ in 0..days { garden.pass_day(weather) }
+}
+
+// Roughly the monthly means of the central Netherlands.
+const dutch_temperatures = [36, 39, 65, 98, 134, 162, 183, 179, 147, 109, 70, 42]
+const dutch_sunshine = [130, 190, 270, 390, 430, 420, 420, 380, 300, 230, 130, 110]
+
+pub fn dutch_day(today: Date) -> Weather {
+  month = today.month - 1
+  Weather { outdoors: dutch_temperatures[month], shed: 170, sunshine: dutch_sunshine[month] }
+}
+
+// Passes ordinary Dutch days until the morning of the given one.
+pub fn pass_until(edit garden: Garden, year: Int, month: Int, day: Int) {
+  while garden.date() < date(year, month, day) { garden.pass_day(dutch_day(garden.date())) }
+}

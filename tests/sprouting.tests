@@ -1,0 +1,99 @@
+import ../tulips { Garden }
+import ../weather { Weather }
+import ./helpers {
+  buy_and_plant, date, day_at, favorite, october_garden, pass_days, pass_until, spot_at,
+}
+
+test "a day is cold at 9 degrees or below, wherever the bulb lies" {
+  var garden = october_garden()
+  planted = buy_and_plant(edit garden)
+  stored = garden.buy(favorite, 35_000)
+  pass_days(edit garden, 3, Weather { outdoors: 90, shed: 91, sunshine: 0 })
+  pass_days(edit garden, 5, Weather { outdoors: 91, shed: 50, sunshine: 0 })
+  pass_days(edit garden, 1, Weather { outdoors: -150, shed: 170, sunshine: 0 })
+  expect garden.record(planted).cold_days == 4
+  expect garden.record(stored).cold_days == 5
+}
+
+test "cold doesn't count until September" {
+  var garden = Garden.new(date(2027, 8, 1))
+  id = buy_and_plant(edit garden)
+  pass_days(edit garden, 33, day_at(50))
+  expect garden.record(id).cold_days == 2
+}
+
+test "a bud needs the variety's weight and its cold, to the milligram and the day" {
+  (weight, cold_days, flower) = each(
+    (15_000, 98, "bud"),
+    (15_000, 97, "too_little_cold"),
+    (14_999, 98, "too_small"),
+    (14_999, 97, "too_small"),
+  )
+
+  var garden = october_garden()
+  id = buy_and_plant(edit garden, weight)
+  pass_days(edit garden, cold_days, day_at(50))
+  pass_days(edit garden, 50, day_at(100))
+  expect garden.record(id).stage == :in_leaf
+  expect garden.record(id).flower.name == flower
+}
+
+test "sprouting spends reserves on the shoot, the leaves and the flower" {
+  var garden = october_garden()
+
+  // It's too light to lose any in winter.
+  id = buy_and_plant(edit garden, 999, spot_at(0, depth: 10))
+  large = buy_and_plant(edit garden, 35_000, spot_at(100))
+  pass_until(edit garden, 2028, 3, 20)
+  small = garden.record(id)
+  expect (small.reserves, small.leaves, small.leaf_area) == (300, 1, 598)
+
+  // The flower took as much as is left, and the leaves took twice that.
+  bulb = garden.record(large)
+  expect bulb.leaves == 4 and bulb.reserves == (bulb.leaf_area / 2 + 1).ceil_div(2)
+}
+
+test "a deeper bulb comes up later, and a tiny one never does" {
+  var garden = october_garden()
+  shallow = buy_and_plant(edit garden, 35_000, spot_at(0, depth: 10))
+  deep = buy_and_plant(edit garden, 35_000, spot_at(100, depth: 30))
+  tiny = buy_and_plant(edit garden, 1000, spot_at(200, depth: 30))
+  pass_until(edit garden, 2028, 3, 15)
+  expect (garden.record(shallow).stage, garden.record(deep).stage) == (:in_leaf, :waiting)
+  pass_until(edit garden, 2028, 4, 1)
+  expect (garden.record(deep).stage, garden.record(tiny).stage) == (:in_leaf, :too_deep)
+}
+
+test "a bulb that's planted in February only flowers if it was kept cold" {
+  (shed, flower) = each((50, "bud"), (170, "too_little_cold"))
+  var garden = october_garden()
+  id = garden.buy(favorite, 35_000)
+  pass_days(edit garden, 120, Weather { outdoors: 50, shed, sunshine: 100 })
+  garden.plant(id, spot_at(0))
+  pass_until(edit garden, 2028, 5, 1)
+  expect garden.record(id).flower.name == flower
+}
+
+test "a bulb that's left in the shed all spring dies" {
+  var garden = october_garden()
+  id = garden.buy(favorite, 35_000)
+  pass_until(edit garden, 2028, 6, 1)
+  expect garden.record(id).stage == :waiting
+  pass_until(edit garden, 2028, 6, 2)
+  expect garden.record(id).stage == :missed_spring
+  expect garden.plant(id, spot_at(0)) fails :not_in_shed
+}
+
+test "impossible weather is refused, and the day doesn't pass" {
+  var garden = october_garden()
+  (outdoors, shed, sunshine) =
+    each((-901, 0, 0), (601, 0, 0), (0, -901, 0), (0, 601, 0), (0, 0, -1), (0, 0, 1441))
+
+  expect garden.pass_day(Weather { outdoors, shed, sunshine }) fails :bad_weather
+  expect garden.date() == date(2027, 10, 15)
+}
+
+test "the calendar's last day can't pass" {
+  var garden = Garden.new(date(9999, 12, 31))
+  expect garden.pass_day(day_at(50)) fails :calendar_ended
+}
