@@ -8,7 +8,7 @@
 - **What is "required cold"?** A number of days at 9 °C or below, between 1 September and the day the
   shoot comes up. They needn't be in a row, and days in a cold shed count.
 - **Whose growth figures?** The spec gives none. These were chosen so that a 35 g bulb in a Dutch
-  year flowers in late April and leaves a bulb of its own size and two offsets. They aren't measured.
+  year flowers in April and leaves a bulb of its own size and two offsets. They aren't measured.
 
 ## Rules that must always hold
 1. A bulb flowers only if it was large enough and got the cold that its variety needs.

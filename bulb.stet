@@ -26,6 +26,9 @@ pub type Flower =
   // It was large enough, but sprouted before it had its variety's cold.
   | too_little_cold
   | bud
+  | open
+  // The petals have fallen.
+  | seed_pod
 
 // All that's known about one bulb.
 pub data Bulb {
@@ -38,6 +41,8 @@ pub data Bulb {
   spot: Spot? = none,
   stage: Stage,
   flower: Flower = :undecided,
+  // The day that its flower opened.
+  bloom: Date? = none,
   // The days at 9 °C or below that it had while it was waiting.
   cold_days: Int = 0,
   // Tenths of a degree-day above 0 °C, counted toward sprouting and then again from that day.
@@ -50,6 +55,9 @@ pub data Bulb {
 const shoot_cost_per_cm = 40
 const leaf_area_per_milligram = 2
 
+// In degree-days from the opening of the flower.
+const warmth_to_petal_fall = 150
+
 pub fn Bulb.bought(variety: Variety, weight: Milligrams, today: Date) -> Bulb {
   stage: Stage = if season_of(today) is :summer { :resting } else { :waiting }
   Bulb { variety, weight, reserves: weight, stage }
@@ -60,7 +68,32 @@ pub fn Bulb.is_in_shed(self) -> Bool { @is_dormant() and @spot is none }
 pub fn Bulb.is_large_enough(self) -> Bool { @weight >= @variety.flowering_weight }
 fn Bulb.has_had_its_cold(self) -> Bool { @cold_days >= @variety.cold_days }
 
+// A bulb has a flower only if it was large enough and had its cold, and every such bulb that has
+// sprouted has one. This is written apart from the code that decides it.
+pub spec fn flowers_by_the_rule(bulb: Bulb) -> Bool {
+  is_large = bulb.weight >= bulb.variety.flowering_weight
+  is_chilled = bulb.cold_days >= bulb.variety.cold_days
+  match bulb.flower {
+    :undecided => bulb.bloom is none and bulb.stage is not :in_leaf
+    :too_small => bulb.bloom is none and has_sprouted(bulb) and not is_large
+    :too_little_cold => bulb.bloom is none and has_sprouted(bulb) and is_large and not is_chilled
+    :bud => bulb.bloom is none and has_sprouted(bulb) and is_large and is_chilled
+    :open | :seed_pod => bulb.bloom is not none and has_sprouted(bulb) and is_large and is_chilled
+  }
+}
+
+spec fn has_sprouted(bulb: Bulb) -> Bool { bulb.stage is :in_leaf }
+
+// Says whether the bulb spent this day at 9 °C or below.
+pub spec fn lay_in_the_cold(bulb: Bulb, weather: Weather) -> Bool {
+  if bulb.spot is none { weather.shed <= 90 } else { weather.outdoors <= 90 }
+}
+
 pub fn Bulb.pass_day(edit self, today: Date, weather: Weather) {
+  if @stage is :in_leaf { @develop_flower(today, weather) } else { @wait(today, weather) }
+}
+
+fn Bulb.wait(edit self, today: Date, weather: Weather) {
   season = season_of(today)
   if @stage is :resting and season is :winter { @stage = :waiting }
   if @stage is :waiting and season is :summer { @stage = :missed_spring }
@@ -107,4 +140,14 @@ table flower_for(is_large_enough: Bool, has_had_its_cold: Bool) -> Flower {
   false | _     => :too_small
   true  | false => :too_little_cold
   true  | true  => :bud
+}
+
+fn Bulb.develop_flower(edit self, today: Date, weather: Weather) {
+  @warmth += weather.warmth()
+  if @flower is :bud and @is_past_bloom_by(0) { (@flower, @bloom) = (:open, today) }
+  if @flower is :open and @is_past_bloom_by(warmth_to_petal_fall) { @flower = :seed_pod }
+}
+
+fn Bulb.is_past_bloom_by(self, degree_days: Int) -> Bool {
+  @warmth >= (@variety.warmth_to_bloom + degree_days) * 10
 }

@@ -1,7 +1,7 @@
 // Follows individual tulip bulbs from one spring to the next, for a caller in C.
 
 import time { Date }
-import ./bulb { Bulb, BulbId }
+import ./bulb { Bulb, BulbId, flowers_by_the_rule, lay_in_the_cold }
 import ./problem { Problem }
 import ./spot { Spot }
 import ./variety { Milligrams, Variety, max_bought_weight }
@@ -9,6 +9,16 @@ import ./weather { Weather }
 
 // Every bulb that the gardener has ever had, in the ground or in the shed.
 pub type Garden { today: Date, bulbs: List<Bulb> = [] }
+  // **Flowering.**
+  claim every bulb in @bulbs { flowers_by_the_rule(bulb) }
+  // Cold comes only from the weather, so a new bulb has had none.
+  claim every method except [pass_day] {
+    every id, bulb in @bulbs { bulb.cold_days == cold_days_of(old @bulbs, id) }
+  }
+
+spec fn cold_days_of(bulbs: [Bulb], id: BulbId) -> Int { bulbs.get(id)?.cold_days else 0 }
+
+pub data Bloom { bulb: BulbId, date: Date }
 
 // Makes an empty garden, on the morning of the given day.
 export fn Garden.new(today: Date) -> Garden { Garden { today } }
@@ -47,8 +57,33 @@ export fn Garden.plant(edit self, id: BulbId, spot: Spot) fails Problem {
 export fn Garden.pass_day(edit self, weather: Weather) fails Problem {
   claim if fails { identical(self, old self) }
 
+  // **Flowering.** A bulb gains at most one cold day, and only if it really was cold.
+  claim every id, bulb in @bulbs {
+    gained = bulb.cold_days - cold_days_of(old @bulbs, id)
+    gained == 0 or gained == 1 and lay_in_the_cold(bulb, weather)
+  }
+
   if not weather.is_valid() { fail :bad_weather }
   tomorrow = @today.plus_days(1) else fail :calendar_ended
   for edit bulb in @bulbs { bulb.pass_day(@today, weather) }
   @today = tomorrow
+}
+
+// Returns the flowers that opened in a year, earliest first, and by number within a day.
+export fn Garden.blooms(self, year: Int) -> List<Bloom> {
+  // **Flowering.**
+  claim every bloom in result {
+    @bulbs.get(bloom.bulb) is some(bulb)
+      and bulb.bloom == bloom.date
+      and bulb.weight >= bulb.variety.flowering_weight
+      and bulb.cold_days >= bulb.variety.cold_days
+  }
+
+  var blooms = List<Bloom>()
+  for id, bulb in @bulbs {
+    if bulb.bloom is some(date) and date.year == year { blooms.push(Bloom { bulb: id, date }) }
+  }
+
+  blooms.sort_by(bloom => bloom.date)
+  blooms
 }

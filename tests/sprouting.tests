@@ -65,7 +65,7 @@ test "a deeper bulb comes up later, and a tiny one never does" {
 }
 
 test "a bulb that's planted in February only flowers if it was kept cold" {
-  (shed, flower) = each((50, "bud"), (170, "too_little_cold"))
+  (shed, flower) = each((50, "open"), (170, "too_little_cold"))
   var garden = october_garden()
   id = garden.buy(favorite, 35_000)
   pass_days(edit garden, 120, Weather { outdoors: 50, shed, sunshine: 100 })

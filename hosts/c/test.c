@@ -25,6 +25,29 @@ static void begin(tulips_Garden *garden) {
   EXPECT(tulips_Garden_plant(garden, 0, &spot).kind == tulips_NothingOrProblem_ok);
 }
 
+// Passes days that are 5 °C from November to February, and 13 °C otherwise.
+static void pass_days(tulips_Garden *garden, int days) {
+  for (int day = 0; day < days; day++) {
+    int64_t month = tulips_Garden_date(garden).month;
+    bool is_winter = month >= 11 || month <= 2;
+    tulips_Weather weather = {.outdoors = is_winter ? 50 : 130, .shed = 170, .sunshine = 360};
+    EXPECT(tulips_Garden_pass_day(garden, &weather).kind == tulips_NothingOrProblem_ok);
+  }
+}
+
+static void test_bloom_dates(void) {
+  tulips_Garden garden;
+  begin(&garden);
+  pass_days(&garden, 200);
+
+  // It sprouts on 3 March, after 29 * 5 + 3 * 13 degree-days, and needs 24 more days to open.
+  tulips_BloomList blooms = tulips_Garden_blooms(&garden, 2028);
+  EXPECT(blooms.size == 1 && blooms.data[0].bulb == 0);
+  EXPECT(blooms.data[0].date.month == 3 && blooms.data[0].date.day == 27);
+  tulips_drop_BloomList(&blooms);
+  tulips_drop_Garden(&garden);
+}
+
 static void test_a_mistake_keeps_the_garden(void) {
   tulips_Garden garden;
   begin(&garden);
@@ -45,5 +68,6 @@ static void test_a_mistake_keeps_the_garden(void) {
 
 int main(void) {
   test_a_mistake_keeps_the_garden();
+  test_bloom_dates();
   puts("The C tests passed.");
 }
