@@ -1,6 +1,8 @@
 // The life of one bulb, which lasts about a year.
 
 import time { Date }
+import ./division
+import ./light
 import ./spot { Spot }
 import ./variety { Milligrams, Variety }
 import ./weather { Weather, is_cold, season_of }
@@ -14,6 +16,8 @@ pub type Stage =
   // Counting the winter's cold, and then the spring's warmth.
   | waiting
   | in_leaf
+  // Used up. Its leaves have died down, and its food has gone to its daughters, if it had enough.
+  | spent
   // Dead, because it hadn't sprouted by 1 June.
   | missed_spring
   // Dead, because its reserves ran out before its shoot reached the light.
@@ -33,11 +37,18 @@ pub type Flower =
 // All that's known about one bulb.
 pub data Bulb {
   variety: Variety,
+  // None if it was bought.
+  mother: BulbId? = none,
+  // Its daughters have consecutive numbers. The first is its replacement, and the rest are offsets.
+  first_daughter: BulbId = 0,
+  daughter_count: Int = 0,
   // What it weighed when it was bought or formed, in milligrams.
   weight: Milligrams,
   // The part of that weight that it hasn't spent yet.
   reserves: Milligrams,
-  // Where it's planted, or none if it's in the shed.
+  // The food that its leaves have produced, apart from any that went to seed.
+  earnings: Milligrams = 0,
+  // Where it's planted or where it died, or none for the shed.
   spot: Spot? = none,
   stage: Stage,
   flower: Flower = :undecided,
@@ -55,12 +66,21 @@ pub data Bulb {
 const shoot_cost_per_cm = 40
 const leaf_area_per_milligram = 2
 
-// In degree-days from the opening of the flower.
+// In degree-days from when the flower opens, or would have.
 const warmth_to_petal_fall = 150
+const warmth_to_leaf_fall = 750
+
+// Leaves that are still green in August die down however cool the year has been.
+const last_month_in_leaf = 7
 
 pub fn Bulb.bought(variety: Variety, weight: Milligrams, today: Date) -> Bulb {
   stage: Stage = if season_of(today) is :summer { :resting } else { :waiting }
   Bulb { variety, weight, reserves: weight, stage }
+}
+
+// A daughter forms where her mother lay.
+pub fn Bulb.daughter(self, id: BulbId, weight: Milligrams) -> Bulb {
+  Bulb { variety: @variety, mother: id, weight, reserves: weight, spot: @spot, stage: :resting }
 }
 
 pub fn Bulb.is_dormant(self) -> Bool { @stage is :resting | :waiting }
@@ -74,7 +94,7 @@ pub spec fn flowers_by_the_rule(bulb: Bulb) -> Bool {
   is_large = bulb.weight >= bulb.variety.flowering_weight
   is_chilled = bulb.cold_days >= bulb.variety.cold_days
   match bulb.flower {
-    :undecided => bulb.bloom is none and bulb.stage is not :in_leaf
+    :undecided => bulb.bloom is none and not has_sprouted(bulb)
     :too_small => bulb.bloom is none and has_sprouted(bulb) and not is_large
     :too_little_cold => bulb.bloom is none and has_sprouted(bulb) and is_large and not is_chilled
     :bud => bulb.bloom is none and has_sprouted(bulb) and is_large and is_chilled
@@ -82,7 +102,7 @@ pub spec fn flowers_by_the_rule(bulb: Bulb) -> Bool {
   }
 }
 
-spec fn has_sprouted(bulb: Bulb) -> Bool { bulb.stage is :in_leaf }
+spec fn has_sprouted(bulb: Bulb) -> Bool { bulb.stage is :in_leaf | :spent }
 
 // Says whether the bulb spent this day at 9 °C or below.
 pub spec fn lay_in_the_cold(bulb: Bulb, weather: Weather) -> Bool {
@@ -90,7 +110,12 @@ pub spec fn lay_in_the_cold(bulb: Bulb, weather: Weather) -> Bool {
 }
 
 pub fn Bulb.pass_day(edit self, today: Date, weather: Weather) {
-  if @stage is :in_leaf { @develop_flower(today, weather) } else { @wait(today, weather) }
+  if @stage is :in_leaf {
+    @earn(weather)
+    @develop_flower(today, weather)
+  } else {
+    @wait(today, weather)
+  }
 }
 
 fn Bulb.wait(edit self, today: Date, weather: Weather) {
@@ -142,6 +167,12 @@ table flower_for(is_large_enough: Bool, has_had_its_cold: Bool) -> Flower {
   true  | true  => :bud
 }
 
+fn Bulb.earn(edit self, weather: Weather) {
+  food = light.food_made(@leaf_area, @leaf_area, weather)
+  seed = if @flower is :seed_pod { food / 3 } else { 0 }
+  @earnings += food - seed
+}
+
 fn Bulb.develop_flower(edit self, today: Date, weather: Weather) {
   @warmth += weather.warmth()
   if @flower is :bud and @is_past_bloom_by(0) { (@flower, @bloom) = (:open, today) }
@@ -150,4 +181,15 @@ fn Bulb.develop_flower(edit self, today: Date, weather: Weather) {
 
 fn Bulb.is_past_bloom_by(self, degree_days: Int) -> Bool {
   @warmth >= (@variety.warmth_to_bloom + degree_days) * 10
+}
+
+pub fn Bulb.is_ripe(self, today: Date) -> Bool {
+  @stage is :in_leaf
+    and (@is_past_bloom_by(warmth_to_leaf_fall) or today.month > last_month_in_leaf)
+}
+
+// Returns the weights of the daughters that it would leave if its leaves died down now.
+pub fn Bulb.daughter_weights(self) -> List<Milligrams> {
+  spot = @spot else panic("a bulb in leaf is in the ground")
+  division.divide(@reserves + @earnings, @variety.max_offsets, spot.depth)
 }

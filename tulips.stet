@@ -66,7 +66,27 @@ export fn Garden.pass_day(edit self, weather: Weather) fails Problem {
   if not weather.is_valid() { fail :bad_weather }
   tomorrow = @today.plus_days(1) else fail :calendar_ended
   for edit bulb in @bulbs { bulb.pass_day(@today, weather) }
+  for id in 0..@bulbs.size {
+    if @bulbs[id].is_ripe(@today) { @replace_by_daughters(id) }
+  }
+
   @today = tomorrow
+}
+
+// Ends the life of a bulb that's in leaf. This is the only place where daughters are made.
+fn Garden.replace_by_daughters(edit self, id: BulbId) {
+  require @bulbs[id].stage is :in_leaf
+
+  mother = @bulbs[id]
+  daughters = mother.daughter_weights().map(weight => mother.daughter(id, weight))
+  @bulbs[id] = Bulb {
+    ..mother,
+    stage: :spent,
+    first_daughter: @bulbs.size,
+    daughter_count: daughters.size,
+  }
+
+  @bulbs.append(daughters)
 }
 
 // Returns the flowers that opened in a year, earliest first, and by number within a day.

@@ -47,3 +47,7 @@ pub fn dutch_day(today: Date) -> Weather {
 pub fn pass_until(edit garden: Garden, year: Int, month: Int, day: Int) {
   while garden.date() < date(year, month, day) { garden.pass_day(dutch_day(garden.date())) }
 }
+
+pub fn daughter_weights(garden: Garden, id: BulbId) -> List<Int> {
+  garden.records().filter(bulb => bulb.mother == id).map(bulb => bulb.weight)
+}

@@ -1,0 +1,29 @@
+// How a mother's food is shared among her daughters.
+
+import ./variety { Milligrams }
+
+// Any less food than this makes no bulb at all.
+const min_daughter_weight = 300
+
+// Returns the daughters' weights, beginning with the replacement, which is the heaviest.
+pub fn divide(food: Milligrams, max_offsets: Int, depth: Int) -> List<Milligrams> {
+  require depth >= 0
+
+  // **Food.**
+  claim result.sum() == if food < min_daughter_weight { 0 } else { food }
+
+  if food < min_daughter_weight { return [] }
+
+  // Each offset takes a fifth of what the replacement would have had.
+  var weights: List<Milligrams> = [food]
+  for _ in 0..min(max_offsets, food / food_per_offset(depth)) {
+    offset = weights[0] / 5
+    weights[0] -= offset
+    weights.push(offset)
+  }
+
+  weights
+}
+
+// A shallow bulb splits more readily, and a deep one keeps more for its replacement.
+fn food_per_offset(depth: Int) -> Milligrams { 6000 + 400 * depth }

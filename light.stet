@@ -1,0 +1,21 @@
+// How much food leaves make from the light that reaches them.
+
+import ./variety { Milligrams }
+import ./weather { Weather }
+
+// Leaves get half of the light when this much leaf, in square millimeters, shades them. So no spot
+// can feed more than a certain weight of bulbs, however many grow there.
+const half_light_shade = 25_000
+
+// An overcast day is worth this many minutes of sunshine.
+const overcast_light = 120
+
+// In full light, a milligram of food takes this many square millimeters of leaf for one minute.
+const light_per_milligram = 10_000
+
+// Returns one day's food. The shade includes that of the plant's own leaves.
+pub fn food_made(leaf_area: Int, shade: Int, weather: Weather) -> Milligrams {
+  if weather.outdoors <= 0 { return 0 }
+  light = leaf_area * (overcast_light + weather.sunshine)
+  light * half_light_shade / (half_light_shade + shade) / light_per_milligram
+}
