@@ -3,6 +3,7 @@
 import time { Date }
 import ./division
 import ./light
+import ./rules
 import ./spot { Spot }
 import ./variety { Milligrams, Variety }
 import ./weather { Weather, is_cold, season_of }
@@ -88,28 +89,12 @@ pub fn Bulb.is_in_shed(self) -> Bool { @is_dormant() and @spot is none }
 pub fn Bulb.is_large_enough(self) -> Bool { @weight >= @variety.flowering_weight }
 fn Bulb.has_had_its_cold(self) -> Bool { @cold_days >= @variety.cold_days }
 
-// A bulb has a flower only if it was large enough and had its cold, and every such bulb that has
-// sprouted has one. This is written apart from the code that decides it.
-pub spec fn flowers_by_the_rule(bulb: Bulb) -> Bool {
-  is_large = bulb.weight >= bulb.variety.flowering_weight
-  is_chilled = bulb.cold_days >= bulb.variety.cold_days
-  match bulb.flower {
-    :undecided => bulb.bloom is none and not has_sprouted(bulb)
-    :too_small => bulb.bloom is none and has_sprouted(bulb) and not is_large
-    :too_little_cold => bulb.bloom is none and has_sprouted(bulb) and is_large and not is_chilled
-    :bud => bulb.bloom is none and has_sprouted(bulb) and is_large and is_chilled
-    :open | :seed_pod => bulb.bloom is not none and has_sprouted(bulb) and is_large and is_chilled
-  }
-}
-
-spec fn has_sprouted(bulb: Bulb) -> Bool { bulb.stage is :in_leaf | :spent }
-
-// Says whether the bulb spent this day at 9 °C or below.
-pub spec fn lay_in_the_cold(bulb: Bulb, weather: Weather) -> Bool {
-  if bulb.spot is none { weather.shed <= 90 } else { weather.outdoors <= 90 }
-}
-
 pub fn Bulb.pass_day(edit self, today: Date, weather: Weather) {
+  proved require weather.is_valid(), rules.flowers_by_the_rule(self), rules.has_sound_stores(self)
+  claim rules.is_sound_change(old self, self)
+  claim @cold_days == old @cold_days
+    or @cold_days == old @cold_days + 1 and rules.lay_in_the_cold(self, weather)
+
   if @stage is :in_leaf {
     @earn(weather)
     @develop_flower(today, weather)

@@ -11,6 +11,7 @@ pub fn divide(food: Milligrams, max_offsets: Int, depth: Int) -> List<Milligrams
 
   // **Food.**
   claim result.sum() == if food < min_daughter_weight { 0 } else { food }
+  claim every weight in result { weight >= 0 }
 
   if food < min_daughter_weight { return [] }
 

@@ -1,8 +1,9 @@
 // Follows individual tulip bulbs from one spring to the next, for a caller in C.
 
 import time { Date }
-import ./bulb { Bulb, BulbId, flowers_by_the_rule, lay_in_the_cold }
+import ./bulb { Bulb, BulbId }
 import ./problem { Problem }
+import ./rules
 import ./spot { Spot }
 import ./variety { Milligrams, Variety, max_bought_weight }
 import ./weather { Weather }
@@ -10,13 +11,18 @@ import ./weather { Weather }
 // Every bulb that the gardener has ever had, in the ground or in the shed.
 pub type Garden { today: Date, bulbs: List<Bulb> = [] }
   // **Flowering.**
-  claim every bulb in @bulbs { flowers_by_the_rule(bulb) }
+  claim every bulb in @bulbs { rules.flowers_by_the_rule(bulb) }
   // Cold comes only from the weather, so a new bulb has had none.
   claim every method except [pass_day] {
-    every id, bulb in @bulbs { bulb.cold_days == cold_days_of(old @bulbs, id) }
+    every id, bulb in @bulbs { bulb.cold_days == rules.cold_days_of(old @bulbs, id) }
   }
-
-spec fn cold_days_of(bulbs: [Bulb], id: BulbId) -> Int { bulbs.get(id)?.cold_days else 0 }
+  // **Mothers.**
+  claim every id in 0..@bulbs.size { rules.has_one_mother(@bulbs, id) }
+  // **Food.**
+  claim every bulb in @bulbs { rules.has_sound_stores(bulb) }
+  claim every id in 0..@bulbs.size { rules.feeds_her_daughters(@bulbs, id) }
+  // **Records.**
+  claim every method { rules.keeps_records(old @bulbs, @bulbs) }
 
 pub data Bloom { bulb: BulbId, date: Date }
 
@@ -59,8 +65,8 @@ export fn Garden.pass_day(edit self, weather: Weather) fails Problem {
 
   // **Flowering.** A bulb gains at most one cold day, and only if it really was cold.
   claim every id, bulb in @bulbs {
-    gained = bulb.cold_days - cold_days_of(old @bulbs, id)
-    gained == 0 or gained == 1 and lay_in_the_cold(bulb, weather)
+    gained = bulb.cold_days - rules.cold_days_of(old @bulbs, id)
+    gained == 0 or gained == 1 and rules.lay_in_the_cold(bulb, weather)
   }
 
   if not weather.is_valid() { fail :bad_weather }

@@ -1,0 +1,84 @@
+// The terms that the Garden's claims are stated in. They read the same records that C gets, and
+// call none of the code that they judge.
+
+import ./bulb { Bulb, BulbId }
+import ./weather { Weather }
+
+// A bulb has a flower only if it was large enough and had its cold, and every such bulb that has
+// sprouted has one.
+pub spec fn flowers_by_the_rule(bulb: Bulb) -> Bool {
+  is_large = bulb.weight >= bulb.variety.flowering_weight
+  is_chilled = bulb.cold_days >= bulb.variety.cold_days
+  match bulb.flower {
+    :undecided => bulb.bloom is none and not has_sprouted(bulb)
+    :too_small => bulb.bloom is none and has_sprouted(bulb) and not is_large
+    :too_little_cold => bulb.bloom is none and has_sprouted(bulb) and is_large and not is_chilled
+    :bud => bulb.bloom is none and has_sprouted(bulb) and is_large and is_chilled
+    :open | :seed_pod => bulb.bloom is not none and has_sprouted(bulb) and is_large and is_chilled
+  }
+}
+
+spec fn has_sprouted(bulb: Bulb) -> Bool { bulb.stage is :in_leaf | :spent }
+
+// Says whether the bulb spent this day at 9 °C or below.
+pub spec fn lay_in_the_cold(bulb: Bulb, weather: Weather) -> Bool {
+  if bulb.spot is none { weather.shed <= 90 } else { weather.outdoors <= 90 }
+}
+
+pub spec fn cold_days_of(bulbs: [Bulb], id: BulbId) -> Int { bulbs.get(id)?.cold_days else 0 }
+
+spec fn lists_as_daughter(mother: Bulb, id: BulbId) -> Bool {
+  mother.first_daughter <= id < mother.first_daughter + mother.daughter_count
+}
+
+// A daughter's mother is older, is of the same variety, and is the only bulb that lists her. No
+// bulb lists one that was bought.
+pub spec fn has_one_mother(bulbs: [Bulb], id: BulbId) -> Bool {
+  bulb = bulbs[id]
+  (every other in 0..bulbs.size {
+    lists_as_daughter(bulbs[other], id) == (bulb.mother == other)
+  })
+    and if bulb.mother is some(mother) {
+      0 <= mother < id and bulbs[mother].variety == bulb.variety
+    }
+}
+
+// A bulb never has more reserves than it began with, and has no daughters until it's spent.
+pub spec fn has_sound_stores(bulb: Bulb) -> Bool {
+  0 <= bulb.reserves <= bulb.weight
+    and bulb.earnings >= 0
+    and bulb.leaf_area >= 0
+    and (bulb.spot?.depth else 1) >= 1
+    and (bulb.stage is :spent or bulb.daughter_count == 0)
+}
+
+// A bulb's daughters weigh no more than it had left and earned.
+pub spec fn feeds_her_daughters(bulbs: [Bulb], id: BulbId) -> Bool {
+  mother = bulbs[id]
+  end = mother.first_daughter + mother.daughter_count
+  0 <= mother.first_daughter <= end <= bulbs.size
+    and total_weight(bulbs[mother.first_daughter..end]) <= mother.reserves + mother.earnings
+}
+
+pub spec fn total_weight(bulbs: [Bulb]) -> Int { bulbs.sum(bulb => bulb.weight) }
+
+pub spec fn keeps_records(before: [Bulb], after: [Bulb]) -> Bool {
+  before.size <= after.size and every id in 0..before.size { keeps_record(before[id], after[id]) }
+}
+
+pub spec fn keeps_record(before: Bulb, after: Bulb) -> Bool {
+  after.variety == before.variety
+    and after.weight == before.weight
+    and after.mother == before.mother
+    and (before.bloom is none or after.bloom == before.bloom)
+    and (before.stage is not :spent or after == before)
+}
+
+// What any change to one bulb has to leave true, unless it makes daughters.
+pub spec fn is_sound_change(before: Bulb, after: Bulb) -> Bool {
+  keeps_record(before, after)
+    and after.first_daughter == before.first_daughter
+    and after.daughter_count == before.daughter_count
+    and flowers_by_the_rule(after)
+    and has_sound_stores(after)
+}
