@@ -1,6 +1,7 @@
 // The life of one bulb, which lasts about a year.
 
 import time { Date }
+import ./canopy { Canopy }
 import ./division
 import ./light
 import ./rules
@@ -87,16 +88,17 @@ pub fn Bulb.daughter(self, id: BulbId, weight: Milligrams) -> Bulb {
 pub fn Bulb.is_dormant(self) -> Bool { @stage is :resting | :waiting }
 pub fn Bulb.is_in_shed(self) -> Bool { @is_dormant() and @spot is none }
 pub fn Bulb.is_large_enough(self) -> Bool { @weight >= @variety.flowering_weight }
+pub fn Bulb.planted_spot(self) -> Spot { @spot else panic("a bulb in leaf is in the ground") }
 fn Bulb.has_had_its_cold(self) -> Bool { @cold_days >= @variety.cold_days }
 
-pub fn Bulb.pass_day(edit self, today: Date, weather: Weather) {
+pub fn Bulb.pass_day(edit self, today: Date, weather: Weather, canopy: Canopy) {
   proved require weather.is_valid(), rules.flowers_by_the_rule(self), rules.has_sound_stores(self)
   claim rules.is_sound_change(old self, self)
   claim @cold_days == old @cold_days
     or @cold_days == old @cold_days + 1 and rules.lay_in_the_cold(self, weather)
 
   if @stage is :in_leaf {
-    @earn(weather)
+    @earn(weather, canopy)
     @develop_flower(today, weather)
   } else {
     @wait(today, weather)
@@ -152,8 +154,8 @@ table flower_for(is_large_enough: Bool, has_had_its_cold: Bool) -> Flower {
   true  | true  => :bud
 }
 
-fn Bulb.earn(edit self, weather: Weather) {
-  food = light.food_made(@leaf_area, @leaf_area, weather)
+fn Bulb.earn(edit self, weather: Weather, canopy: Canopy) {
+  food = light.food_made(@leaf_area, canopy.shade_at(@planted_spot()), weather)
   seed = if @flower is :seed_pod { food / 3 } else { 0 }
   @earnings += food - seed
 }
@@ -175,6 +177,5 @@ pub fn Bulb.is_ripe(self, today: Date) -> Bool {
 
 // Returns the weights of the daughters that it would leave if its leaves died down now.
 pub fn Bulb.daughter_weights(self) -> List<Milligrams> {
-  spot = @spot else panic("a bulb in leaf is in the ground")
-  division.divide(@reserves + @earnings, @variety.max_offsets, spot.depth)
+  division.divide(@reserves + @earnings, @variety.max_offsets, @planted_spot().depth)
 }

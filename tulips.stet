@@ -2,6 +2,7 @@
 
 import time { Date }
 import ./bulb { Bulb, BulbId }
+import ./canopy { Canopy }
 import ./problem { Problem }
 import ./rules
 import ./spot { Spot }
@@ -71,12 +72,22 @@ export fn Garden.pass_day(edit self, weather: Weather) fails Problem {
 
   if not weather.is_valid() { fail :bad_weather }
   tomorrow = @today.plus_days(1) else fail :calendar_ended
-  for edit bulb in @bulbs { bulb.pass_day(@today, weather) }
+  canopy = canopy_of(@bulbs)
+  for edit bulb in @bulbs { bulb.pass_day(@today, weather, canopy) }
   for id in 0..@bulbs.size {
     if @bulbs[id].is_ripe(@today) { @replace_by_daughters(id) }
   }
 
   @today = tomorrow
+}
+
+fn canopy_of(bulbs: [Bulb]) -> Canopy {
+  var canopy = Canopy.new()
+  for bulb in bulbs {
+    if bulb.stage is :in_leaf { canopy.add(bulb.planted_spot(), bulb.leaf_area) }
+  }
+
+  canopy
 }
 
 // Ends the life of a bulb that's in leaf. This is the only place where daughters are made.

@@ -1,0 +1,24 @@
+import ./helpers { buy_and_plant, daughter_weights, october_garden, pass_until, spot_at }
+
+// Returns what the middle bulb of three in a row passes on.
+fn food_at_spacing(spacing: Int) -> Int {
+  var garden = october_garden()
+  for x in [-spacing, 0, spacing] { _ = buy_and_plant(edit garden, 35_000, spot_at(x)) }
+  pass_until(edit garden, 2028, 7, 1)
+  daughter_weights(garden, 1).sum()
+}
+
+test "closer neighbors leave a bulb less food" {
+  expect food_at_spacing(0) < food_at_spacing(5) < food_at_spacing(10) < food_at_spacing(12)
+  expect food_at_spacing(12) == food_at_spacing(500)
+}
+
+test "a clump that's never lifted crowds itself until it stops flowering" {
+  var garden = october_garden()
+  _ = buy_and_plant(edit garden)
+  pass_until(edit garden, 2037, 7, 1)
+  expect List.filled_by(10, i => garden.blooms(2028 + i).size) == [1, 1, 2, 1, 1, 0, 0, 0, 0, 0]
+
+  living = garden.records().filter(bulb => bulb.stage is :resting)
+  expect living.size >= 10 and living.all(bulb => bulb.weight < 15_000)
+}
