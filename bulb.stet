@@ -4,6 +4,7 @@ import time { Date }
 import ./canopy { Canopy }
 import ./division
 import ./light
+import ./problem { Problem }
 import ./rules
 import ./spot { Spot }
 import ./variety { Milligrams, Variety }
@@ -33,8 +34,9 @@ pub type Flower =
   | too_little_cold
   | bud
   | open
-  // The petals have fallen.
+  // The petals have fallen, and a third of what the leaves make now goes to seed.
   | seed_pod
+  | cut
 
 // All that's known about one bulb.
 pub data Bulb {
@@ -168,6 +170,17 @@ fn Bulb.develop_flower(edit self, today: Date, weather: Weather) {
 
 fn Bulb.is_past_bloom_by(self, degree_days: Int) -> Bool {
   @warmth >= (@variety.warmth_to_bloom + degree_days) * 10
+}
+
+pub fn Bulb.cut_flower(edit self) fails Problem {
+  if @stage is not :in_leaf or @flower is not :bud | :open | :seed_pod { fail :no_flower }
+  @flower = :cut
+}
+
+pub fn Bulb.cut_leaves(edit self, count: Int) fails Problem {
+  if @stage is not :in_leaf or not 1 <= count <= @leaves { fail :no_such_leaves }
+  @leaf_area = @leaf_area * (@leaves - count) / @leaves
+  @leaves -= count
 }
 
 pub fn Bulb.is_ripe(self, today: Date) -> Bool {

@@ -10,6 +10,8 @@ pub table Problem | message: Str {
   calendar_ended  | "the calendar ends with the year 9999"
   unknown_bulb    | "no bulb has that number"
   not_in_shed     | "that bulb isn't in the shed"
+  no_flower       | "that bulb has no bud, flower or seed pod to cut"
+  no_such_leaves  | "that bulb doesn't have that number of green leaves to cut"
 }
 
 // Returns a message for the gardener. It's never freed, and has no zero byte after it.

@@ -15,6 +15,7 @@ pub spec fn flowers_by_the_rule(bulb: Bulb) -> Bool {
     :too_little_cold => bulb.bloom is none and has_sprouted(bulb) and is_large and not is_chilled
     :bud => bulb.bloom is none and has_sprouted(bulb) and is_large and is_chilled
     :open | :seed_pod => bulb.bloom is not none and has_sprouted(bulb) and is_large and is_chilled
+    :cut => has_sprouted(bulb) and is_large and is_chilled
   }
 }
 

@@ -60,6 +60,24 @@ export fn Garden.plant(edit self, id: BulbId, spot: Spot) fails Problem {
   @bulbs[id].spot = spot
 }
 
+// Cuts off a bud, a flower or a seed pod, which saves the food that would have gone to seed. A bud
+// that's cut never gets a bloom date.
+export fn Garden.cut_flower(edit self, id: BulbId) fails Problem {
+  claim if fails { identical(self, old self) }
+
+  edit bulb = @bulbs.get(id) else fail :unknown_bulb
+  bulb.cut_flower()
+}
+
+// Cuts off one or more leaves, as a long stem for the vase does. A flowering plant has four, and
+// any other has one.
+export fn Garden.cut_leaves(edit self, id: BulbId, count: Int) fails Problem {
+  claim if fails { identical(self, old self) }
+
+  edit bulb = @bulbs.get(id) else fail :unknown_bulb
+  bulb.cut_leaves(count)
+}
+
 // Takes every bulb through today's weather, and moves on to tomorrow.
 export fn Garden.pass_day(edit self, weather: Weather) fails Problem {
   claim if fails { identical(self, old self) }

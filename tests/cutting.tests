@@ -1,0 +1,71 @@
+import ../tulips { Garden }
+import ./helpers { buy_and_plant, daughter_weights, october_garden, pass_until, spot_at }
+
+// Bulb 0 has been in flower for three days.
+fn garden_in_flower() -> Garden {
+  var garden = october_garden()
+  _ = buy_and_plant(edit garden)
+  pass_until(edit garden, 2028, 4, 20)
+  garden
+}
+
+fn food_passed_on(take garden: Garden) -> Int {
+  pass_until(edit garden, 2028, 7, 1)
+  daughter_weights(garden, 0).sum()
+}
+
+test "deadheading feeds the daughters, and every leaf that's cut costs them" {
+  var garden = garden_in_flower()
+  uncut = food_passed_on(garden)
+  garden.cut_flower(0)
+  var food = food_passed_on(garden)
+  expect food > uncut
+
+  for _ in 0..4 {
+    garden.cut_leaves(0, 1)
+    less = food_passed_on(garden)
+    expect less < food
+    food = less
+  }
+
+  // With no leaves, it earns nothing more.
+  expect food == garden.record(0).reserves + garden.record(0).earnings
+}
+
+test "a flower that's cut keeps its date, and a bud that's cut never gets one" {
+  var garden = october_garden()
+  early = buy_and_plant(edit garden)
+  late = buy_and_plant(edit garden, 35_000, spot_at(50))
+  pass_until(edit garden, 2028, 4, 1)
+  garden.cut_flower(early)
+  pass_until(edit garden, 2028, 4, 20)
+  garden.cut_flower(late)
+  pass_until(edit garden, 2028, 7, 1)
+  expect garden.blooms(2028).map(bloom => bloom.bulb) == [late]
+}
+
+test "mowing the leaves in early spring costs next year's flower" {
+  var garden = october_garden()
+  id = buy_and_plant(edit garden)
+  pass_until(edit garden, 2028, 3, 20)
+  garden.cut_leaves(id, 4)
+  pass_until(edit garden, 2029, 7, 1)
+  expect garden.blooms(2029).is_empty()
+}
+
+test "only what's there can be cut" {
+  var garden = garden_in_flower()
+  expect garden.cut_flower(1) fails :unknown_bulb
+  expect garden.cut_leaves(-1, 1) fails :unknown_bulb
+  expect garden.cut_leaves(0, each(-1, 0, 5)) fails :no_such_leaves
+  garden.cut_flower(0)
+  expect garden.cut_flower(0) fails :no_flower
+}
+
+test "a spent or dormant bulb has nothing to cut" {
+  var garden = garden_in_flower()
+  pass_until(edit garden, 2028, 7, 1)
+  id = each(0, 1)
+  expect garden.cut_flower(id) fails :no_flower
+  expect garden.cut_leaves(id, 1) fails :no_such_leaves
+}
