@@ -6,7 +6,7 @@ import ./division
 import ./light
 import ./problem { Problem }
 import ./rules
-import ./spot { Spot }
+import ./spot { Area, Spot }
 import ./variety { Milligrams, Variety }
 import ./weather { Weather, is_cold, season_of }
 
@@ -89,6 +89,7 @@ pub fn Bulb.daughter(self, id: BulbId, weight: Milligrams) -> Bulb {
 
 pub fn Bulb.is_dormant(self) -> Bool { @stage is :resting | :waiting }
 pub fn Bulb.is_in_shed(self) -> Bool { @is_dormant() and @spot is none }
+pub fn Bulb.lies_in(self, area: Area) -> Bool { @spot is some(spot) and area.contains(spot) }
 pub fn Bulb.is_large_enough(self) -> Bool { @weight >= @variety.flowering_weight }
 pub fn Bulb.planted_spot(self) -> Spot { @spot else panic("a bulb in leaf is in the ground") }
 fn Bulb.has_had_its_cold(self) -> Bool { @cold_days >= @variety.cold_days }

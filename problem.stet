@@ -6,6 +6,7 @@ pub table Problem | message: Str {
   bad_variety     | "a trait of the variety is out of range"
   bad_weight      | "a bulb has to weigh from 1 mg to 1 kg"
   bad_spot        | "a spot has to be 1 to 100 cm deep, and within 100 km"
+  bad_area        | "an area's minimum is more than its maximum"
   bad_weather     | "a temperature or the sunshine is out of range"
   calendar_ended  | "the calendar ends with the year 9999"
   unknown_bulb    | "no bulb has that number"

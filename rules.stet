@@ -2,6 +2,8 @@
 // call none of the code that they judge.
 
 import ./bulb { Bulb, BulbId }
+import ./spot { Area }
+import ./tulips { Harvest }
 import ./weather { Weather }
 
 // A bulb has a flower only if it was large enough and had its cold, and every such bulb that has
@@ -82,4 +84,57 @@ pub spec fn is_sound_change(before: Bulb, after: Bulb) -> Bool {
     and after.daughter_count == before.daughter_count
     and flowers_by_the_rule(after)
     and has_sound_stores(after)
+}
+
+pub spec fn is_alive(bulb: Bulb) -> Bool { bulb.stage is :resting | :waiting | :in_leaf }
+
+pub spec fn is_in(bulb: Bulb, area: Area) -> Bool {
+  bulb.spot is some(spot)
+    and area.min_x <= spot.x <= area.max_x
+    and area.min_y <= spot.y <= area.max_y
+}
+
+// Lifting brings up the dormant bulbs that were in the area, and every daughter that it causes.
+pub spec fn is_dug_up(before: [Bulb], id: BulbId, area: Area) -> Bool {
+  bulb = before.get(id) else return true
+  bulb.stage is :resting | :waiting and is_in(bulb, area)
+}
+
+// Among the first `done` bulbs, just those that were in leaf in the area are now spent, and their
+// daughters lie there.
+pub spec fn has_ended_growth(before: [Bulb], after: [Bulb], area: Area, done: Int) -> Bool {
+  before.size <= after.size and every id, bulb in after {
+    if id >= before.size {
+      bulb.stage is :resting and is_in(bulb, area)
+    } else if id < done and before[id].stage is :in_leaf and is_in(before[id], area) {
+      bulb.stage is :spent
+    } else {
+      bulb == before[id]
+    }
+  }
+}
+
+// A bulb that was dug up appears once, in the pile for its weight. Any other is in neither.
+pub spec fn is_in_its_pile(harvest: Harvest, id: BulbId, bulb: Bulb, is_dug_up: Bool) -> Bool {
+  is_large = bulb.weight >= bulb.variety.flowering_weight
+  harvest.display.count_of(id) == (if is_dug_up and is_large { 1 } else { 0 })
+    and harvest.growing_on.count_of(id) == (if is_dug_up and not is_large { 1 } else { 0 })
+}
+
+pub spec fn has_only_ids_below(harvest: Harvest, end: Int) -> Bool {
+  harvest.display.all(id => 0 <= id < end) and harvest.growing_on.all(id => 0 <= id < end)
+}
+
+// Among the first `done` bulbs, just those that were dormant in the area have moved to the shed.
+pub spec fn has_dug_up(before: [Bulb], after: [Bulb], area: Area, done: Int) -> Bool {
+  before.size == after.size and every id, bulb in before {
+    after[id]
+      == if id < done and is_dug_up(before, id, area) { Bulb { ..bulb, spot: none } } else { bulb }
+  }
+}
+
+pub spec fn has_sorted(before: [Bulb], harvest: Harvest, area: Area, done: Int) -> Bool {
+  has_only_ids_below(harvest, done) and every id, bulb in before {
+    is_in_its_pile(harvest, id, bulb, id < done and is_dug_up(before, id, area))
+  }
 }

@@ -5,7 +5,7 @@ import ./bulb { Bulb, BulbId }
 import ./canopy { Canopy }
 import ./problem { Problem }
 import ./rules
-import ./spot { Spot }
+import ./spot { Area, Spot }
 import ./variety { Milligrams, Variety, max_bought_weight }
 import ./weather { Weather }
 
@@ -26,6 +26,14 @@ pub type Garden { today: Date, bulbs: List<Bulb> = [] }
   claim every method { rules.keeps_records(old @bulbs, @bulbs) }
 
 pub data Bloom { bulb: BulbId, date: Date }
+
+// The bulbs from one lifting, with each pile in order of number.
+pub data Harvest {
+  // Large enough to flower next spring, if they get their cold.
+  display: List<BulbId>,
+  // These need at least another year of leaves.
+  growing_on: List<BulbId>,
+}
 
 // Makes an empty garden, on the morning of the given day.
 export fn Garden.new(today: Date) -> Garden { Garden { today } }
@@ -76,6 +84,64 @@ export fn Garden.cut_leaves(edit self, id: BulbId, count: Int) fails Problem {
 
   edit bulb = @bulbs.get(id) else fail :unknown_bulb
   bulb.cut_leaves(count)
+}
+
+// Digs up every living bulb in an area, sorts them, and puts them in the shed. A plant that's still
+// in leaf stops earning, and yields the daughters that it can afford so far.
+export fn Garden.lift(edit self, area: Area) -> Harvest fails Problem {
+  claim fails == (area.min_x > area.max_x or area.min_y > area.max_y)
+  claim if fails { identical(self, old self) }
+
+  // **Lifting.**
+  claim if succeeds {
+    every id, bulb in @bulbs {
+      is_dug_up = rules.is_dug_up(old @bulbs, id, area)
+      rules.is_in_its_pile(result, id, bulb, is_dug_up)
+        and if is_dug_up { bulb.spot is none and bulb.stage is :resting | :waiting }
+    }
+  }
+
+  claim if succeeds { rules.has_only_ids_below(result, @bulbs.size) }
+
+  // Nothing alive is left in the area, and nothing outside it is disturbed.
+  claim if succeeds {
+    every bulb in @bulbs { not (rules.is_alive(bulb) and rules.is_in(bulb, area)) }
+  }
+
+  claim every id, bulb in old @bulbs { rules.is_in(bulb, area) or @bulbs[id] == bulb }
+
+  if not area.is_valid() { fail :bad_area }
+  @end_growth_in(area)
+  @dig_up(area)
+}
+
+fn Garden.end_growth_in(edit self, area: Area) {
+  claim rules.has_ended_growth(old @bulbs, @bulbs, area, old @bulbs.size)
+
+  spec before = @bulbs
+  for id in 0..@bulbs.size {
+    invariant rules.has_ended_growth(before, @bulbs, area, id)
+
+    if @bulbs[id].stage is :in_leaf and @bulbs[id].lies_in(area) { @replace_by_daughters(id) }
+  }
+}
+
+fn Garden.dig_up(edit self, area: Area) -> Harvest {
+  claim rules.has_dug_up(old @bulbs, @bulbs, area, @bulbs.size)
+  claim rules.has_sorted(old @bulbs, result, area, @bulbs.size)
+
+  spec before = @bulbs
+  var harvest = Harvest { display: [], growing_on: [] }
+  for id, edit bulb in @bulbs {
+    invariant rules.has_dug_up(before, @bulbs, area, id)
+    invariant rules.has_sorted(before, harvest, area, id)
+
+    if not (bulb.is_dormant() and bulb.lies_in(area)) { continue }
+    bulb.spot = none
+    if bulb.is_large_enough() { harvest.display.push(id) } else { harvest.growing_on.push(id) }
+  }
+
+  harvest
 }
 
 // Takes every bulb through today's weather, and moves on to tomorrow.

@@ -1,6 +1,6 @@
 import time { Date }
 import ../bulb { BulbId }
-import ../spot { Spot }
+import ../spot { Area, Spot }
 import ../tulips { Garden }
 import ../variety { Variety }
 import ../weather { Weather }
@@ -18,6 +18,8 @@ pub fn date(year: Int, month: Int, day: Int) -> Date {
 }
 
 pub fn spot_at(x: Int, depth: Int = 15) -> Spot { Spot { x, y: 0, depth } }
+
+pub fn row_from(min_x: Int, max_x: Int) -> Area { Area { min_x, min_y: 0, max_x, max_y: 0 } }
 
 pub fn october_garden() -> Garden { Garden.new(date(2027, 10, 15)) }
 

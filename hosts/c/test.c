@@ -48,6 +48,24 @@ static void test_bloom_dates(void) {
   tulips_drop_Garden(&garden);
 }
 
+static void test_lifting(void) {
+  tulips_Garden garden;
+  begin(&garden);
+  pass_days(&garden, 260);
+
+  tulips_Area bed = {.min_x = 0, .min_y = 0, .max_x = 100, .max_y = 100};
+  tulips_HarvestOrProblem lifted = tulips_Garden_lift(&garden, &bed);
+  EXPECT(lifted.kind == tulips_HarvestOrProblem_ok);
+  EXPECT(lifted.ok.display.size == 1 && lifted.ok.display.data[0] == 1);
+  EXPECT(lifted.ok.growing_on.size == 2 && lifted.ok.growing_on.data[1] == 3);
+  tulips_drop_Harvest(&lifted.ok);
+
+  tulips_Bulb offset = tulips_Garden_records(&garden).data[3];
+  EXPECT(offset.mother.is_some && offset.mother.value == 0);
+  EXPECT(offset.variety.tag == 7 && !offset.spot.is_some);
+  tulips_drop_Garden(&garden);
+}
+
 static void test_a_mistake_keeps_the_garden(void) {
   tulips_Garden garden;
   begin(&garden);
@@ -69,5 +87,6 @@ static void test_a_mistake_keeps_the_garden(void) {
 int main(void) {
   test_a_mistake_keeps_the_garden();
   test_bloom_dates();
+  test_lifting();
   puts("The C tests passed.");
 }

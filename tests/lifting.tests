@@ -1,0 +1,63 @@
+import ../spot { Area }
+import ../tulips { Harvest }
+import ./helpers { buy_and_plant, daughter_weights, october_garden, pass_until, row_from, spot_at }
+
+test "lifting sorts the daughters into piles, once" {
+  var garden = october_garden()
+  _ = buy_and_plant(edit garden)
+  pass_until(edit garden, 2028, 7, 1)
+  expect garden.lift(row_from(0, 0)) == Harvest { display: [1], growing_on: [2, 3] }
+  expect garden.lift(row_from(0, 0)) == Harvest { display: [], growing_on: [] }
+}
+
+test "an area includes its edges, and a bulb of just the flowering weight is for display" {
+  var garden = october_garden()
+  for (x, weight) in [(9, 35_000), (10, 15_000), (20, 14_999), (21, 35_000)] {
+    _ = buy_and_plant(edit garden, weight, spot_at(x))
+  }
+
+  expect garden.lift(row_from(10, 20)) == Harvest { display: [1], growing_on: [2] }
+  expect garden.records().map(bulb => bulb.spot is none) == [false, true, true, false]
+}
+
+test "lifting a plant that's still green gives smaller daughters" {
+  var garden = october_garden()
+  early = buy_and_plant(edit garden)
+  late = buy_and_plant(edit garden, 35_000, spot_at(50))
+  pass_until(edit garden, 2028, 4, 1)
+  expect garden.lift(row_from(0, 0)) == Harvest { display: [], growing_on: [2, 3] }
+  pass_until(edit garden, 2028, 7, 1)
+  expect daughter_weights(garden, early).sum() * 3 < daughter_weights(garden, late).sum()
+  expect garden.blooms(2028).map(bloom => bloom.bulb) == [late]
+}
+
+test "a bulb that's moved in winter keeps its cold" {
+  var garden = october_garden()
+  id = buy_and_plant(edit garden)
+  pass_until(edit garden, 2028, 1, 15)
+  _ = garden.lift(row_from(0, 0))
+  garden.plant(id, spot_at(50))
+  pass_until(edit garden, 2028, 5, 1)
+  expect garden.blooms(2028).size == 1
+}
+
+test "with room and cold, the display pile is exactly what flowers next spring" {
+  var garden = october_garden()
+  _ = buy_and_plant(edit garden)
+  for year in 2028..2032 {
+    pass_until(edit garden, year, 7, 1)
+    harvest = garden.lift(row_from(0, 10_000))
+    pass_until(edit garden, year, 10, 15)
+    for i, id in harvest.display + harvest.growing_on { garden.plant(id, spot_at(12 * i)) }
+    pass_until(edit garden, year + 1, 6, 1)
+    expect garden.blooms(year + 1).map(bloom => bloom.bulb).sorted() == harvest.display
+  }
+
+  expect garden.blooms(2032).size > 10
+}
+
+test "an area that's inside out is refused" {
+  var garden = october_garden()
+  area = each(row_from(1, 0), Area { min_x: 0, min_y: 1, max_x: 0, max_y: 0 })
+  expect garden.lift(area) fails :bad_area
+}
