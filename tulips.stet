@@ -3,6 +3,7 @@
 import time { Date }
 import ./bulb { Bulb, BulbId }
 import ./canopy { Canopy }
+import ./family { Relative }
 import ./problem { Problem }
 import ./rules
 import ./spot { Area, Spot }
@@ -207,4 +208,11 @@ export fn Garden.blooms(self, year: Int) -> List<Bloom> {
 
   blooms.sort_by(bloom => bloom.date)
   blooms
+}
+
+// Returns a bulb and all of its descendants, living or not. Each is followed by its replacement's
+// family and then by each offset's, so indenting by generation draws the tree.
+export fn Garden.family_tree(self, id: BulbId) -> List<Relative> fails Problem {
+  if not 0 <= id < @bulbs.size { fail :unknown_bulb }
+  family.tree(@bulbs, id)
 }

@@ -66,6 +66,19 @@ static void test_lifting(void) {
   tulips_drop_Garden(&garden);
 }
 
+static void test_family_tree(void) {
+  tulips_Garden garden;
+  begin(&garden);
+  pass_days(&garden, 260);
+
+  tulips_RelativeListOrProblem tree = tulips_Garden_family_tree(&garden, 0);
+  EXPECT(tree.kind == tulips_RelativeListOrProblem_ok && tree.ok.size == 4);
+  EXPECT(tree.ok.data[0].generation == 0);
+  EXPECT(tree.ok.data[3].bulb == 3 && tree.ok.data[3].generation == 1);
+  tulips_drop_RelativeList(&tree.ok);
+  tulips_drop_Garden(&garden);
+}
+
 static void test_a_mistake_keeps_the_garden(void) {
   tulips_Garden garden;
   begin(&garden);
@@ -88,5 +101,6 @@ int main(void) {
   test_a_mistake_keeps_the_garden();
   test_bloom_dates();
   test_lifting();
+  test_family_tree();
   puts("The C tests passed.");
 }
