@@ -16,6 +16,7 @@ const light_per_milligram = 10_000
 // Returns one day's food. The shade includes that of the plant's own leaves.
 pub fn food_made(leaf_area: Int, shade: Int, weather: Weather) -> Milligrams {
   claim if leaf_area >= 0 and shade >= 0 and weather.is_valid() { result >= 0 }
+  claim if leaf_area == 0 { result == 0 }
 
   if weather.outdoors <= 0 { return 0 }
   light = leaf_area * (overcast_light + weather.sunshine)

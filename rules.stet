@@ -30,6 +30,10 @@ pub spec fn lay_in_the_cold(bulb: Bulb, weather: Weather) -> Bool {
 
 pub spec fn cold_days_of(bulbs: [Bulb], id: BulbId) -> Int { bulbs.get(id)?.cold_days else 0 }
 
+pub spec fn earnings_of(bulbs: [Bulb], id: BulbId) -> Int { bulbs.get(id)?.earnings else 0 }
+
+pub spec fn has_green_leaves(bulb: Bulb) -> Bool { bulb.stage is :in_leaf and bulb.leaf_area > 0 }
+
 spec fn lists_as_daughter(mother: Bulb, id: BulbId) -> Bool {
   mother.first_daughter <= id < mother.first_daughter + mother.daughter_count
 }
@@ -73,6 +77,7 @@ pub spec fn keeps_record(before: Bulb, after: Bulb) -> Bool {
   after.variety == before.variety
     and after.weight == before.weight
     and after.mother == before.mother
+    and after.reserves <= before.reserves
     and (before.bloom is none or after.bloom == before.bloom)
     and (before.stage is not :spent or after == before)
 }

@@ -23,6 +23,10 @@ pub type Garden { today: Date, bulbs: List<Bulb> = [] }
   // **Food.**
   claim every bulb in @bulbs { rules.has_sound_stores(bulb) }
   claim every id in 0..@bulbs.size { rules.feeds_her_daughters(@bulbs, id) }
+  // Only a day in leaf brings in food, so a new bulb has earned none.
+  claim every method except [pass_day] {
+    every id, bulb in @bulbs { bulb.earnings == rules.earnings_of(old @bulbs, id) }
+  }
   // **Records.**
   claim every method { rules.keeps_records(old @bulbs, @bulbs) }
 
@@ -155,6 +159,12 @@ export fn Garden.pass_day(edit self, weather: Weather) fails Problem {
     gained == 0 or gained == 1 and rules.lay_in_the_cold(bulb, weather)
   }
 
+  // **Food.** A bulb that had no green leaves earns nothing.
+  claim every id, bulb in @bulbs {
+    bulb.earnings == rules.earnings_of(old @bulbs, id)
+      or (old @bulbs).get(id) is some(before) and rules.has_green_leaves(before)
+  }
+
   if not weather.is_valid() { fail :bad_weather }
   tomorrow = @today.plus_days(1) else fail :calendar_ended
   canopy = canopy_of(@bulbs)
@@ -199,6 +209,11 @@ export fn Garden.blooms(self, year: Int) -> List<Bloom> {
       and bulb.bloom == bloom.date
       and bulb.weight >= bulb.variety.flowering_weight
       and bulb.cold_days >= bulb.variety.cold_days
+  }
+
+  // No flower of that year is left out.
+  claim every id, bulb in @bulbs {
+    if bulb.bloom is some(date) and date.year == year { result.has(Bloom { bulb: id, date }) }
   }
 
   var blooms = List<Bloom>()
