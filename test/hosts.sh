@@ -11,3 +11,7 @@ compile() {
 
 compile test
 dist/test
+
+compile demo
+dist/demo > dist/demo.txt
+diff test/demo.txt dist/demo.txt
