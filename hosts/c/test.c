@@ -97,10 +97,55 @@ static void test_a_mistake_keeps_the_garden(void) {
   tulips_drop_Garden(&garden);
 }
 
+// Plants the heaviest bulbs in rows of 250 from the garden's far corner, gives them three years of
+// the longest and brightest springs, and lifts everything.
+static void test_large_field(int bulbs, int spacing) {
+  tulips_Garden garden;
+  tulips_Garden_new(&(tulips_Date){.year = 2027, .month = 10, .day = 15}, &garden);
+  tulips_Variety giant = {.tag = INT64_MIN, .flowering_weight = 1, .warmth_to_bloom = 1000, .max_offsets = 5};
+  for (int id = 0; id < bulbs; id++) {
+    EXPECT(tulips_Garden_buy(&garden, &giant, tulips_max_bought_weight).kind == tulips_IntOrProblem_ok);
+    tulips_Spot spot = {.x = 10000000 - id % 250 * spacing, .y = -10000000 + id / 250 * spacing, .depth = 1};
+    EXPECT(tulips_Garden_plant(&garden, id, &spot).kind == tulips_NothingOrProblem_ok);
+  }
+
+  for (int day = 0; day < 3 * 365; day++) {
+    tulips_Date today = tulips_Garden_date(&garden);
+    int64_t outdoors = today.month == 2 && today.day <= 2 ? 600 : 80;
+    tulips_Weather weather = {.outdoors = outdoors, .shed = -900, .sunshine = 1440};
+    EXPECT(tulips_Garden_pass_day(&garden, &weather).kind == tulips_NothingOrProblem_ok);
+  }
+
+  tulips_BloomList blooms = tulips_Garden_blooms(&garden, 2028);
+  EXPECT(blooms.size == (size_t)bulbs);
+  tulips_drop_BloomList(&blooms);
+
+  tulips_Area everywhere = {.min_x = INT64_MIN, .min_y = INT64_MIN, .max_x = INT64_MAX, .max_y = INT64_MAX};
+  tulips_HarvestOrProblem lifted = tulips_Garden_lift(&garden, &everywhere);
+  EXPECT(lifted.kind == tulips_HarvestOrProblem_ok && lifted.ok.display.size >= 6 * (size_t)bulbs);
+  tulips_drop_Harvest(&lifted.ok);
+  tulips_drop_Garden(&garden);
+}
+
+static void test_a_line_of_five_centuries(void) {
+  tulips_Garden garden;
+  begin(&garden);
+  pass_days(&garden, 500 * 365 + 121);
+
+  tulips_RelativeListOrProblem tree = tulips_Garden_family_tree(&garden, 0);
+  EXPECT(tree.kind == tulips_RelativeListOrProblem_ok);
+  EXPECT(tree.ok.size == tulips_Garden_records(&garden).size && tree.ok.data[500].generation == 500);
+  tulips_drop_RelativeList(&tree.ok);
+  tulips_drop_Garden(&garden);
+}
+
 int main(void) {
   test_a_mistake_keeps_the_garden();
   test_bloom_dates();
   test_lifting();
   test_family_tree();
+  test_large_field(2000, 0);
+  test_large_field(2000, 12);
+  test_a_line_of_five_centuries();
   puts("The C tests passed.");
 }
