@@ -18,3 +18,30 @@
    just those that are large enough to flower.
 5. My records are never rewritten: a bulb keeps its number, variety, weight, mother and bloom date.
 6. An action that's refused changes nothing.
+
+## Other rules
+- A bulb rests from when it's formed until 1 September. One that's bought from September to May is
+  awake already, and starts with no cold.
+- A dormant bulb burns a thousandth of its reserves each day, in the ground or in the shed.
+- A planted bulb sprouts after 100 degree-days above 0 °C, and 5 more for each cm of depth, counted
+  from 1 February. It needs twice that while it's short of cold.
+- A bulb that hasn't sprouted by 1 June dies, even in the shed.
+- The soil is taken to be as warm as the air. Frost, rain and disease harm nothing.
+- The shoot costs 40 mg for each cm of depth, and a bulb that can't pay dies. Half of the rest goes
+  to leaves, and half of what remains to any flower.
+- A flower opens after its variety's warmth, and drops its petals 150 degree-days later. Leaves die
+  down 750 degree-days after the opening was due, or on 1 August at the latest.
+- Leaves earn by their area and the sunshine, and earn nothing at 0 °C or below.
+- Plants less than 12 cm apart shade each other. Daughters stay at their mother's spot until they're
+  lifted, so a clump crowds itself.
+- A seed pod takes a third of each day's earnings until it's cut.
+- A flowering plant has four equal leaves, and any other has one. Cut leaves don't grow back, and
+  don't stop that spring's flower.
+- A mother makes one offset for each 6 g + 0.4 g per cm of depth of her food, up to her variety's
+  limit. Each takes a fifth of what's left, and the replacement gets the rest. Under 300 mg of food
+  makes no daughter.
+- Lifting a plant in leaf ends its growth, and divides the food that it has so far. A dormant bulb
+  that's lifted keeps its cold and warmth.
+- Inputs are refused outside these ranges, to catch wrong units: a bought or flowering weight of 1 mg
+  to 1 kg, a depth of 1 to 100 cm, a position within 100 km, -90 to 60 °C, 0 to 1,440 minutes of sun,
+  0 to 365 cold days, 1 to 1,000 degree-days to bloom, and 0 to 5 offsets.
