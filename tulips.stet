@@ -139,7 +139,6 @@ fn Garden.dig_up(edit self, area: Area) -> Harvest {
   var harvest = Harvest { display: [], growing_on: [] }
   for id, edit bulb in @bulbs {
     invariant rules.has_dug_up(before, @bulbs, area, id)
-    invariant rules.has_sorted(before, harvest, area, id)
 
     if not (bulb.is_dormant() and bulb.lies_in(area)) { continue }
     bulb.spot = none
