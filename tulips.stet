@@ -20,6 +20,10 @@ pub type Garden { today: Date, bulbs: List<Bulb> = [] }
   }
   // **Mothers.**
   claim every id in 0..@bulbs.size { rules.has_one_mother(@bulbs, id) }
+  // Only a bulb that's bought has no mother, so none appears from nowhere.
+  claim every method except [buy] {
+    every id in old @bulbs.size..@bulbs.size { @bulbs[id].mother is not none }
+  }
   // **Food.**
   claim every bulb in @bulbs { rules.has_sound_stores(bulb) }
   claim every id in 0..@bulbs.size { rules.feeds_her_daughters(@bulbs, id) }
