@@ -50,6 +50,15 @@ pub spec fn has_one_mother(bulbs: [Bulb], id: BulbId) -> Bool {
     }
 }
 
+// It has just been bought or formed, so it has spent nothing and gained nothing.
+pub spec fn is_new(bulb: Bulb) -> Bool {
+  bulb.reserves == bulb.weight
+    and (bulb.earnings, bulb.cold_days, bulb.warmth) == (0, 0, 0)
+    and (bulb.leaves, bulb.leaf_area, bulb.daughter_count) == (0, 0, 0)
+    and bulb.flower is :undecided
+    and bulb.bloom is none
+}
+
 // A bulb never has more reserves than it began with, and has no daughters until it's spent.
 pub spec fn has_sound_stores(bulb: Bulb) -> Bool {
   0 <= bulb.reserves <= bulb.weight

@@ -1,6 +1,7 @@
 // Follows individual tulip bulbs from one spring to the next, for a caller in C.
 
 import time { Date }
+import ./action_rules
 import ./bulb { Bulb, BulbId }
 import ./canopy { Canopy }
 import ./family { Relative }
@@ -31,6 +32,8 @@ pub type Garden { today: Date, bulbs: List<Bulb> = [] }
   claim every method except [pass_day] {
     every id, bulb in @bulbs { bulb.earnings == rules.earnings_of(old @bulbs, id) }
   }
+  // Only passing a day moves the calendar.
+  claim every method except [pass_day] { @today == old @today }
   // **Records.**
   claim every method { rules.keeps_records(old @bulbs, @bulbs) }
 
@@ -45,7 +48,11 @@ pub data Harvest {
 }
 
 // Makes an empty garden, on the morning of the given day.
-export fn Garden.new(today: Date) -> Garden { Garden { today } }
+export fn Garden.new(today: Date) -> Garden {
+  claim result.today == today and result.bulbs.is_empty()
+
+  Garden { today }
+}
 
 // Returns the day whose weather the garden is waiting for.
 export fn Garden.date(self) -> Date { @today }
@@ -55,12 +62,29 @@ export fn Garden.records(self) -> [Bulb] { @bulbs }
 
 // Returns a copy of one bulb's record.
 export fn Garden.record(self, id: BulbId) -> Bulb fails Problem {
+  claim if 0 <= id < @bulbs.size { succeeds and result == @bulbs[id] } else { fails :unknown_bulb }
+
   @bulbs.get(id) else fail :unknown_bulb
 }
 
 // Puts a new bulb in the shed, and returns its number.
 export fn Garden.buy(edit self, variety: Variety, weight: Milligrams) -> BulbId fails Problem {
   claim if fails { identical(self, old self) }
+  claim if not action_rules.is_possible_variety(variety) {
+    fails :bad_variety
+  } else if not 1 <= weight <= 1_000_000 {
+    fails :bad_weight
+  } else {
+    succeeds
+  }
+
+  // It adds that one bulb, and changes no other.
+  claim if succeeds {
+    result == old @bulbs.size
+      and @bulbs.size == result + 1
+      and @bulbs[..result] == old @bulbs
+      and action_rules.is_just_bought(@bulbs[result], variety, weight, @today)
+  }
 
   if not variety.is_valid() { fail :bad_variety }
   if not 1 <= weight <= max_bought_weight { fail :bad_weight }
@@ -71,6 +95,16 @@ export fn Garden.buy(edit self, variety: Variety, weight: Milligrams) -> BulbId 
 // Plants a bulb from the shed. Several bulbs may share a spot.
 export fn Garden.plant(edit self, id: BulbId, spot: Spot) fails Problem {
   claim if fails { identical(self, old self) }
+  claim action_rules.changes_only(old @bulbs, @bulbs, id)
+  claim if not 0 <= id < @bulbs.size {
+    fails :unknown_bulb
+  } else if not action_rules.can_be_planted(old @bulbs[id]) {
+    fails :not_in_shed
+  } else if not action_rules.is_possible_spot(spot) {
+    fails :bad_spot
+  } else {
+    succeeds and @bulbs[id] == Bulb { ..old @bulbs[id], spot }
+  }
 
   if not @record(id).is_in_shed() { fail :not_in_shed }
   if not spot.is_valid() { fail :bad_spot }
@@ -81,6 +115,14 @@ export fn Garden.plant(edit self, id: BulbId, spot: Spot) fails Problem {
 // that's cut never gets a bloom date.
 export fn Garden.cut_flower(edit self, id: BulbId) fails Problem {
   claim if fails { identical(self, old self) }
+  claim action_rules.changes_only(old @bulbs, @bulbs, id)
+  claim if not 0 <= id < @bulbs.size {
+    fails :unknown_bulb
+  } else if not action_rules.has_flower_to_cut(old @bulbs[id]) {
+    fails :no_flower
+  } else {
+    succeeds and @bulbs[id] == Bulb { ..old @bulbs[id], flower: :cut }
+  }
 
   edit bulb = @bulbs.get(id) else fail :unknown_bulb
   bulb.cut_flower()
@@ -90,6 +132,14 @@ export fn Garden.cut_flower(edit self, id: BulbId) fails Problem {
 // any other has one.
 export fn Garden.cut_leaves(edit self, id: BulbId, count: Int) fails Problem {
   claim if fails { identical(self, old self) }
+  claim action_rules.changes_only(old @bulbs, @bulbs, id)
+  claim if not 0 <= id < @bulbs.size {
+    fails :unknown_bulb
+  } else if not action_rules.has_leaves_to_cut(old @bulbs[id], count) {
+    fails :no_such_leaves
+  } else {
+    succeeds and action_rules.has_lost_leaves(old @bulbs[id], @bulbs[id], count)
+  }
 
   edit bulb = @bulbs.get(id) else fail :unknown_bulb
   bulb.cut_leaves(count)

@@ -44,6 +44,18 @@ test "a flower that's cut keeps its date, and a bud that's cut never gets one" {
   expect garden.blooms(2028).map(bloom => bloom.bulb) == [late]
 }
 
+test "a cut takes its share of one plant's leaves, and leaves a neighbor in the same spot alone" {
+  var garden = october_garden()
+  for _ in 0..2 { _ = buy_and_plant(edit garden) }
+  pass_until(edit garden, 2028, 4, 20)
+  before = garden.record(0)
+  garden.cut_flower(1)
+  garden.cut_leaves(1, 3)
+  after = garden.record(1)
+  expect (after.flower, after.leaves, after.leaf_area) == (:cut, 1, before.leaf_area / 4)
+  expect garden.record(0) == before
+}
+
 test "mowing the leaves in early spring costs next year's flower" {
   var garden = october_garden()
   id = buy_and_plant(edit garden)

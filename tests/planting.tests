@@ -1,6 +1,7 @@
 import ../spot { Spot }
+import ../tulips { Garden }
 import ../variety { Variety }
-import ./helpers { favorite, october_garden, spot_at }
+import ./helpers { date, favorite, october_garden, spot_at }
 
 test "bought bulbs are numbered in order, and stay in the shed until they're planted" {
   var garden = october_garden()
@@ -10,6 +11,14 @@ test "bought bulbs are numbered in order, and stay in the shed until they're pla
   expect garden.records().map(bulb => bulb.weight) == [35_000, 20_000]
   expect garden.record(0).spot is none
   expect garden.record(1).spot == spot_at(30)
+}
+
+test "a bulb is awake when it's bought, except in summer" {
+  (month, day, stage) =
+    each((5, 31, "waiting"), (6, 1, "resting"), (8, 31, "resting"), (9, 1, "waiting"))
+
+  var garden = Garden.new(date(2028, month, day))
+  expect garden.record(garden.buy(favorite, 35_000)).stage.name == stage
 }
 
 test "a bulb can't be planted twice, or before it's bought" {

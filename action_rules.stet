@@ -1,0 +1,54 @@
+// What each of the gardener's actions needs, and what it does to a bulb. Like rules.stet, this
+// calls none of the code that it judges, and takes its numbers from NOTES.md.
+
+import time { Date }
+import ./bulb { Bulb, BulbId }
+import ./rules
+import ./spot { Spot }
+import ./variety { Milligrams, Variety }
+
+pub spec fn is_possible_variety(variety: Variety) -> Bool {
+  1 <= variety.flowering_weight <= 1_000_000
+    and 0 <= variety.cold_days <= 365
+    and 1 <= variety.warmth_to_bloom <= 1000
+    and 0 <= variety.max_offsets <= 5
+}
+
+pub spec fn is_possible_spot(spot: Spot) -> Bool {
+  -10_000_000 <= spot.x <= 10_000_000
+    and -10_000_000 <= spot.y <= 10_000_000
+    and 1 <= spot.depth <= 100
+}
+
+// A bought bulb lies in the shed. It's awake unless it's bought in June, July or August.
+pub spec fn is_just_bought(bulb: Bulb, variety: Variety, weight: Milligrams, today: Date) -> Bool {
+  rules.is_new(bulb)
+    and (bulb.variety, bulb.weight) == (variety, weight)
+    and bulb.mother is none
+    and bulb.spot is none
+    and bulb.stage == if 6 <= today.month <= 8 { :resting } else { :waiting }
+}
+
+pub spec fn can_be_planted(bulb: Bulb) -> Bool {
+  bulb.stage is :resting | :waiting and bulb.spot is none
+}
+
+pub spec fn has_flower_to_cut(bulb: Bulb) -> Bool {
+  bulb.stage is :in_leaf and bulb.flower is :bud | :open | :seed_pod
+}
+
+pub spec fn has_leaves_to_cut(bulb: Bulb, count: Int) -> Bool {
+  bulb.stage is :in_leaf and 1 <= count <= bulb.leaves
+}
+
+// Its leaves are of equal size, so those that are left keep their share of the area.
+pub spec fn has_lost_leaves(before: Bulb, after: Bulb, count: Int) -> Bool {
+  after == Bulb { ..before, leaves: after.leaves, leaf_area: after.leaf_area }
+    and after.leaves == before.leaves - count
+    and before.leaves > 0
+    and after.leaf_area == before.leaf_area * after.leaves / before.leaves
+}
+
+pub spec fn changes_only(before: [Bulb], after: [Bulb], id: BulbId) -> Bool {
+  after.size == before.size and every other, bulb in before { other == id or after[other] == bulb }
+}
