@@ -12,6 +12,9 @@ pub fn divide(food: Milligrams, max_offsets: Int, depth: Int) -> List<Milligrams
   // **Food.**
   claim result.sum() == if food < min_daughter_weight { 0 } else { food }
   claim every weight in result { weight >= 0 }
+  claim if max_offsets >= 0 {
+    result.size == if food < 300 { 0 } else { 1 + min(max_offsets, food / (6000 + 400 * depth)) }
+  }
 
   if food < min_daughter_weight { return [] }
 

@@ -65,6 +65,7 @@ pub spec fn has_sound_stores(bulb: Bulb) -> Bool {
     and bulb.earnings >= 0
     and bulb.leaf_area >= 0
     and (bulb.spot?.depth else 1) >= 1
+    and bulb.variety.max_offsets >= 0
     and (bulb.stage is :spent or bulb.daughter_count == 0)
 }
 
@@ -74,6 +75,36 @@ pub spec fn feeds_her_daughters(bulbs: [Bulb], id: BulbId) -> Bool {
   end = mother.first_daughter + mother.daughter_count
   0 <= mother.first_daughter <= end <= bulbs.size
     and total_weight(bulbs[mother.first_daughter..end]) <= mother.reserves + mother.earnings
+}
+
+// A spent mother's daughters have all of her food, unless it was too little to make a bulb.
+pub spec fn passes_on_her_food(bulbs: [Bulb], id: BulbId) -> Bool {
+  mother = bulbs[id]
+  food = mother.reserves + mother.earnings
+  end = mother.first_daughter + mother.daughter_count
+  0 <= mother.first_daughter <= end <= bulbs.size
+    and if mother.stage is :spent {
+      mother.daughter_count == daughters_due(mother)
+        and total_weight(bulbs[mother.first_daughter..end]) == if food < 300 { 0 } else { food }
+    }
+}
+
+// A replacement, and as many offsets as her food, her depth and her variety allow.
+spec fn daughters_due(mother: Bulb) -> Int {
+  food = mother.reserves + mother.earnings
+  spot = mother.spot else return 0
+  if food < 300 or spot.depth < 1 { return 0 }
+  1 + min(mother.variety.max_offsets, food / (6000 + 400 * spot.depth))
+}
+
+// Its leaves have died down, which costs it none of its food.
+pub spec fn has_died_down(before: Bulb, after: Bulb) -> Bool {
+  after == Bulb {
+    ..before,
+    stage: :spent,
+    first_daughter: after.first_daughter,
+    daughter_count: after.daughter_count,
+  }
 }
 
 pub spec fn total_weight(bulbs: [Bulb]) -> Int { bulbs.sum(bulb => bulb.weight) }
@@ -114,14 +145,22 @@ pub spec fn is_dug_up(before: [Bulb], id: BulbId, area: Area) -> Bool {
   bulb.stage is :resting | :waiting and is_in(bulb, area)
 }
 
+// Lifting ends the growth of a plant in the area, moves a dormant bulb there to the shed, and
+// leaves any other as it was.
+pub spec fn is_lifted_from(before: Bulb, after: Bulb, area: Area) -> Bool {
+  if not (is_alive(before) and is_in(before, area)) { return after == before }
+  if before.stage is :in_leaf { return has_died_down(before, after) }
+  after == Bulb { ..before, spot: none }
+}
+
 // Among the first `done` bulbs, just those that were in leaf in the area are now spent, and their
 // daughters lie there.
 pub spec fn has_ended_growth(before: [Bulb], after: [Bulb], area: Area, done: Int) -> Bool {
   before.size <= after.size and every id, bulb in after {
     if id >= before.size {
-      bulb.stage is :resting and is_in(bulb, area)
+      is_new(bulb) and bulb.stage is :resting and is_in(bulb, area)
     } else if id < done and before[id].stage is :in_leaf and is_in(before[id], area) {
-      bulb.stage is :spent
+      has_died_down(before[id], bulb)
     } else {
       bulb == before[id]
     }

@@ -28,6 +28,7 @@ pub type Garden { today: Date, bulbs: List<Bulb> = [] }
   // **Food.**
   claim every bulb in @bulbs { rules.has_sound_stores(bulb) }
   claim every id in 0..@bulbs.size { rules.feeds_her_daughters(@bulbs, id) }
+  claim every id in 0..@bulbs.size { rules.passes_on_her_food(@bulbs, id) }
   // Only a day in leaf brings in food, so a new bulb has earned none.
   claim every method except [pass_day] {
     every id, bulb in @bulbs { bulb.earnings == rules.earnings_of(old @bulbs, id) }
@@ -148,7 +149,7 @@ export fn Garden.cut_leaves(edit self, id: BulbId, count: Int) fails Problem {
 // Digs up every living bulb in an area, sorts them, and puts them in the shed. A plant that's still
 // in leaf stops earning, and yields the daughters that it can afford so far.
 export fn Garden.lift(edit self, area: Area) -> Harvest fails Problem {
-  claim fails == (area.min_x > area.max_x or area.min_y > area.max_y)
+  claim if area.min_x > area.max_x or area.min_y > area.max_y { fails :bad_area } else { succeeds }
   claim if fails { identical(self, old self) }
 
   // **Lifting.**
@@ -168,6 +169,17 @@ export fn Garden.lift(edit self, area: Area) -> Harvest fails Problem {
   }
 
   claim every id, bulb in old @bulbs { rules.is_in(bulb, area) or @bulbs[id] == bulb }
+
+  // It costs no bulb any of its food, cold or warmth, and the daughters start afresh.
+  claim if succeeds {
+    every id, bulb in @bulbs {
+      if id < old @bulbs.size {
+        rules.is_lifted_from((old @bulbs)[id], bulb, area)
+      } else {
+        rules.is_new(bulb) and bulb.stage is :resting
+      }
+    }
+  }
 
   if not area.is_valid() { fail :bad_area }
   @end_growth_in(area)

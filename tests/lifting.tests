@@ -1,6 +1,8 @@
 import ../spot { Area }
 import ../tulips { Harvest }
-import ./helpers { buy_and_plant, daughter_weights, october_garden, pass_until, row_from, spot_at }
+import ./helpers {
+  buy_and_plant, daughter_weights, day_at, october_garden, pass_until, row_from, spot_at,
+}
 
 test "lifting sorts the daughters into piles, once" {
   var garden = october_garden()
@@ -29,6 +31,16 @@ test "lifting a plant that's still green gives smaller daughters" {
   pass_until(edit garden, 2028, 7, 1)
   expect daughter_weights(garden, early).sum() * 3 < daughter_weights(garden, late).sum()
   expect garden.blooms(2028).map(bloom => bloom.bulb) == [late]
+}
+
+test "a plant that's lifted as it comes up leaves a daughter if it has 300 mg" {
+  // The shoot takes 400 mg, and the leaves half of the rest.
+  (weight, daughters) = each((998, 0), (999, 1))
+  var garden = october_garden()
+  id = buy_and_plant(edit garden, weight, spot_at(0, depth: 10))
+  while garden.record(id).stage is :waiting { garden.pass_day(day_at(50)) }
+  expect garden.lift(row_from(0, 0)).growing_on.size == daughters
+  expect daughter_weights(garden, id).sum() == 300 * daughters
 }
 
 test "a bulb that's moved in winter keeps its cold" {
