@@ -17,6 +17,7 @@
 4. Lifting loses no bulb: each one that's dug up is in exactly one pile, and the display pile has
    just those that are large enough to flower.
 5. My records are never rewritten: a bulb keeps its number, variety, weight, mother and bloom date.
+   One that's spent or dead never changes again.
 6. An action that's refused changes nothing.
 
 ## Other rules

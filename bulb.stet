@@ -2,6 +2,7 @@
 
 import time { Date }
 import ./canopy { Canopy }
+import ./day_rules
 import ./division
 import ./light
 import ./problem { Problem }
@@ -97,6 +98,7 @@ fn Bulb.has_had_its_cold(self) -> Bool { @cold_days >= @variety.cold_days }
 pub fn Bulb.pass_day(edit self, today: Date, weather: Weather, canopy: Canopy) {
   proved require weather.is_valid(), rules.flowers_by_the_rule(self), rules.has_sound_stores(self)
   claim rules.is_sound_change(old self, self)
+  claim day_rules.has_had_its_weather(old self, self, today, weather)
   claim @earnings == old @earnings or rules.has_green_leaves(old self)
   claim @cold_days == old @cold_days
     or @cold_days == old @cold_days + 1 and rules.lay_in_the_cold(self, weather)

@@ -59,6 +59,16 @@ pub spec fn is_new(bulb: Bulb) -> Bool {
     and bulb.bloom is none
 }
 
+// A daughter begins at rest, where her mother lay.
+pub spec fn is_just_formed(bulbs: [Bulb], id: BulbId) -> Bool {
+  bulb = bulbs[id]
+  is_new(bulb)
+    and bulb.stage is :resting
+    and bulb.mother is some(mother)
+    and 0 <= mother < id
+    and bulb.spot == bulbs[mother].spot
+}
+
 // A bulb never has more reserves than it began with, and has no daughters until it's spent.
 pub spec fn has_sound_stores(bulb: Bulb) -> Bool {
   0 <= bulb.reserves <= bulb.weight
@@ -66,6 +76,7 @@ pub spec fn has_sound_stores(bulb: Bulb) -> Bool {
     and bulb.leaf_area >= 0
     and (bulb.spot?.depth else 1) >= 1
     and bulb.variety.max_offsets >= 0
+    and bulb.variety.warmth_to_bloom >= 1
     and (bulb.stage is :spent or bulb.daughter_count == 0)
 }
 
@@ -113,13 +124,14 @@ pub spec fn keeps_records(before: [Bulb], after: [Bulb]) -> Bool {
   before.size <= after.size and every id in 0..before.size { keeps_record(before[id], after[id]) }
 }
 
+// A bulb that's spent or dead never changes again.
 pub spec fn keeps_record(before: Bulb, after: Bulb) -> Bool {
   after.variety == before.variety
     and after.weight == before.weight
     and after.mother == before.mother
     and after.reserves <= before.reserves
     and (before.bloom is none or after.bloom == before.bloom)
-    and (before.stage is not :spent or after == before)
+    and (is_alive(before) or after == before)
 }
 
 // What any change to one bulb has to leave true, unless it makes daughters.

@@ -4,6 +4,7 @@ import time { Date }
 import ./action_rules
 import ./bulb { Bulb, BulbId }
 import ./canopy { Canopy }
+import ./day_rules
 import ./family { Relative }
 import ./problem { Problem }
 import ./rules
@@ -217,6 +218,22 @@ fn Garden.dig_up(edit self, area: Area) -> Harvest {
 // Takes every bulb through today's weather, and moves on to tomorrow.
 export fn Garden.pass_day(edit self, weather: Weather) fails Problem {
   claim if fails { identical(self, old self) }
+  claim if not day_rules.is_possible_weather(weather) {
+    fails :bad_weather
+  } else if (old @today).plus_days(1) is some(tomorrow) {
+    succeeds and @today == tomorrow
+  } else {
+    fails :calendar_ended
+  }
+
+  // Each bulb wakes, sprouts and dies down on the day that it should, and misses no cold day.
+  claim if succeeds {
+    every id, bulb in old @bulbs {
+      day_rules.is_a_day_older(bulb, @bulbs[id], old @today, weather)
+    }
+  }
+
+  claim every id in old @bulbs.size..@bulbs.size { rules.is_just_formed(@bulbs, id) }
 
   // **Flowering.** A bulb gains at most one cold day, and only if it really was cold.
   claim every id, bulb in @bulbs {
@@ -234,11 +251,19 @@ export fn Garden.pass_day(edit self, weather: Weather) fails Problem {
   tomorrow = @today.plus_days(1) else fail :calendar_ended
   canopy = canopy_of(@bulbs)
   for edit bulb in @bulbs { bulb.pass_day(@today, weather, canopy) }
+  @end_ripe_growth()
+  @today = tomorrow
+}
+
+fn Garden.end_ripe_growth(edit self) {
+  claim day_rules.has_ended_ripe_growth(old @bulbs, @bulbs, @today, old @bulbs.size)
+
+  spec before = @bulbs
   for id in 0..@bulbs.size {
+    invariant day_rules.has_ended_ripe_growth(before, @bulbs, @today, id)
+
     if @bulbs[id].is_ripe(@today) { @replace_by_daughters(id) }
   }
-
-  @today = tomorrow
 }
 
 fn canopy_of(bulbs: [Bulb]) -> Canopy {

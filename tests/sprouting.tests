@@ -1,7 +1,7 @@
 import ../tulips { Garden }
 import ../weather { Weather }
 import ./helpers {
-  buy_and_plant, date, day_at, favorite, october_garden, pass_days, pass_until, spot_at,
+  buy_and_plant, date, day_at, favorite, october_garden, pass_days, pass_until, row_from, spot_at,
 }
 
 test "a day is cold at 9 degrees or below, wherever the bulb lies" {
@@ -82,6 +82,20 @@ test "a bulb that's left in the shed all spring dies" {
   pass_until(edit garden, 2028, 6, 2)
   expect garden.record(id).stage == :missed_spring
   expect garden.plant(id, spot_at(0)) fails :not_in_shed
+}
+
+test "a dead bulb stays dead, through later springs and a lifting" {
+  var garden = october_garden()
+  _ = buy_and_plant(edit garden, 1000, spot_at(0, depth: 30))
+  _ = garden.buy(favorite, 35_000)
+  pass_until(edit garden, 2028, 6, 2)
+  dead = copy garden.records()
+  expect dead.map(bulb => bulb.stage) == [:too_deep, :missed_spring]
+  pass_until(edit garden, 2029, 3, 1)
+  _ = garden.lift(row_from(0, 0))
+  expect garden.plant(each(0, 1), spot_at(0)) fails :not_in_shed
+  pass_until(edit garden, 2030, 7, 1)
+  expect garden.records() == dead
 }
 
 test "impossible weather is refused, and the day doesn't pass" {

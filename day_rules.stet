@@ -1,0 +1,124 @@
+// What one day does to a bulb, in terms of its record on that morning. Like rules.stet, this calls
+// none of the code that it judges, and takes its numbers from NOTES.md.
+
+import time { Date }
+import ./bulb { Bulb, Stage }
+import ./rules
+import ./weather { Weather }
+
+pub spec fn is_possible_weather(weather: Weather) -> Bool {
+  -900 <= weather.outdoors <= 600 and -900 <= weather.shed <= 600 and 0 <= weather.sunshine <= 1440
+}
+
+// The bulb stays where it is, and wakes, sprouts and dies down on the day that it should.
+pub spec fn is_a_day_older(before: Bulb, after: Bulb, today: Date, weather: Weather) -> Bool {
+  after.spot == before.spot
+    and after.stage == stage_after(before, today, weather)
+    and after.cold_days == cold_days_after(before, today, weather)
+    and counts_warmth(before, after, today, weather)
+    and spends_by_the_rule(before, after)
+}
+
+spec fn stage_after(bulb: Bulb, today: Date, weather: Weather) -> Stage {
+  match bulb.stage {
+    :resting => if is_wintering(bulb, today) { :waiting } else { :resting }
+    :waiting => {
+      if not is_wintering(bulb, today) { return :missed_spring }
+      if not is_due_to_sprout(bulb, today, weather) { return :waiting }
+      if left_after_shoot(bulb) > 0 { :in_leaf } else { :too_deep }
+    }
+    :in_leaf => {
+      is_ripe = today.month >= 8 or is_past_bloom_by(bulb, weather, 750)
+      if is_ripe { :spent } else { :in_leaf }
+    }
+    :spent | :missed_spring | :too_deep => bulb.stage
+  }
+}
+
+// A bulb's winter begins when it wakes in September, and ends when it sprouts or on 1 June.
+spec fn is_wintering(bulb: Bulb, today: Date) -> Bool {
+  bulb.stage is :resting and not 2 <= today.month <= 8
+    or bulb.stage is :waiting and not 6 <= today.month <= 8
+}
+
+spec fn cold_days_after(bulb: Bulb, today: Date, weather: Weather) -> Int {
+  is_counted = is_wintering(bulb, today) and rules.lay_in_the_cold(bulb, weather)
+  bulb.cold_days + if is_counted { 1 } else { 0 }
+}
+
+spec fn is_pushing_a_shoot(bulb: Bulb, today: Date) -> Bool {
+  bulb.stage is :waiting and bulb.spot is not none and 2 <= today.month <= 5
+}
+
+spec fn warmed(bulb: Bulb, weather: Weather) -> Int { bulb.warmth + max(weather.outdoors, 0) }
+
+spec fn depth_of(bulb: Bulb) -> Int { bulb.spot?.depth else 0 }
+
+spec fn is_due_to_sprout(bulb: Bulb, today: Date, weather: Weather) -> Bool {
+  is_chilled = cold_days_after(bulb, today, weather) >= bulb.variety.cold_days
+  needed = if is_chilled { 1000 + 50 * depth_of(bulb) } else { 2000 + 100 * depth_of(bulb) }
+  is_pushing_a_shoot(bulb, today) and warmed(bulb, weather) >= needed
+}
+
+spec fn is_past_bloom_by(bulb: Bulb, weather: Weather, degree_days: Int) -> Bool {
+  warmed(bulb, weather) >= 10 * (bulb.variety.warmth_to_bloom + degree_days)
+}
+
+spec fn sprouts(before: Bulb, after: Bulb) -> Bool {
+  before.stage is :waiting and after.stage is :in_leaf
+}
+
+// Warmth counts toward sprouting, and then starts again from nothing.
+spec fn counts_warmth(before: Bulb, after: Bulb, today: Date, weather: Weather) -> Bool {
+  if sprouts(before, after) { return after.warmth == 0 }
+  is_counted = before.stage is :in_leaf or is_pushing_a_shoot(before, today)
+  after.warmth == if is_counted { warmed(before, weather) } else { before.warmth }
+}
+
+spec fn left_after_breathing(bulb: Bulb) -> Int { bulb.reserves - bulb.reserves / 1000 }
+
+spec fn left_after_shoot(bulb: Bulb) -> Int { left_after_breathing(bulb) - 40 * depth_of(bulb) }
+
+// Reserves go only to breathing while dormant, and to the shoot, leaves and bud on the day of
+// sprouting. Leaves grow on no other day.
+spec fn spends_by_the_rule(before: Bulb, after: Bulb) -> Bool {
+  if sprouts(before, after) {
+    leaf_cost = left_after_shoot(before) / 2
+    left = left_after_shoot(before) - leaf_cost
+    return after.leaf_area == 2 * leaf_cost
+      and after.leaves == (if after.flower is :bud { 4 } else { 1 })
+      and after.reserves == left - (if after.flower is :bud { left / 2 } else { 0 })
+  }
+
+  (after.leaves, after.leaf_area) == (before.leaves, before.leaf_area) and match after.stage {
+    :resting | :waiting => after.reserves == left_after_breathing(before)
+    :too_deep if before.stage is :waiting => after.reserves == 0
+    else => after.reserves == before.reserves
+  }
+}
+
+// The rest describes the middle of a day, when each bulb has had its weather and ripe plants have
+// yet to die down. Only the helpers' claims use it.
+
+spec fn is_ripe(bulb: Bulb, today: Date) -> Bool {
+  bulb.stage is :in_leaf
+    and (today.month >= 8 or bulb.warmth >= 10 * (bulb.variety.warmth_to_bloom + 750))
+}
+
+pub spec fn has_had_its_weather(before: Bulb, after: Bulb, today: Date, weather: Weather) -> Bool {
+  by_evening = if is_ripe(after, today) { Bulb { ..after, stage: :spent } } else { after }
+  is_a_day_older(before, by_evening, today, weather)
+}
+
+// Among the first `done` bulbs, just those that were ripe have died down.
+pub spec fn has_ended_ripe_growth(before: [Bulb], after: [Bulb], today: Date, done: Int) -> Bool {
+  before.size <= after.size and every id, bulb in after {
+    if id >= before.size {
+      rules.is_just_formed(after, id)
+    } else if id < done and is_ripe(before[id], today) {
+      rules.has_died_down(before[id], bulb)
+    } else {
+      bulb == before[id]
+    }
+  }
+}
