@@ -99,6 +99,7 @@ pub fn Bulb.pass_day(edit self, today: Date, weather: Weather, canopy: Canopy) {
   proved require weather.is_valid(), rules.flowers_by_the_rule(self), rules.has_sound_stores(self)
   claim rules.is_sound_change(old self, self)
   claim day_rules.has_had_its_weather(old self, self, today, weather)
+  claim day_rules.dates_its_bloom(old self, self, today)
   claim @earnings == old @earnings or rules.has_green_leaves(old self)
   claim @cold_days == old @cold_days
     or @cold_days == old @cold_days + 1 and rules.lay_in_the_cold(self, weather)

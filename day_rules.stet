@@ -10,13 +10,14 @@ pub spec fn is_possible_weather(weather: Weather) -> Bool {
   -900 <= weather.outdoors <= 600 and -900 <= weather.shed <= 600 and 0 <= weather.sunshine <= 1440
 }
 
-// The bulb stays where it is, and wakes, sprouts and dies down on the day that it should.
+// The bulb stays where it is, and wakes, sprouts, flowers and dies down on the day that it should.
 pub spec fn is_a_day_older(before: Bulb, after: Bulb, today: Date, weather: Weather) -> Bool {
   after.spot == before.spot
     and after.stage == stage_after(before, today, weather)
     and after.cold_days == cold_days_after(before, today, weather)
     and counts_warmth(before, after, today, weather)
     and spends_by_the_rule(before, after)
+    and flowers_on_time(before, after, weather)
 }
 
 spec fn stage_after(bulb: Bulb, today: Date, weather: Weather) -> Stage {
@@ -95,6 +96,28 @@ spec fn spends_by_the_rule(before: Bulb, after: Bulb) -> Bool {
     :too_deep if before.stage is :waiting => after.reserves == 0
     else => after.reserves == before.reserves
   }
+}
+
+// A bud opens on the day that it has its variety's warmth, and drops its petals 150 degree-days
+// later. A plant never comes up with its flower open or cut.
+spec fn flowers_on_time(before: Bulb, after: Bulb, weather: Weather) -> Bool {
+  if sprouts(before, after) { return after.flower is :bud | :too_small | :too_little_cold }
+
+  is_growing = before.stage is :in_leaf and before.flower is :bud | :open
+  after.flower
+    == if is_growing and is_past_bloom_by(before, weather, 150) {
+      :seed_pod
+    } else if is_growing and is_past_bloom_by(before, weather, 0) {
+      :open
+    } else {
+      before.flower
+    }
+}
+
+// It gets today's date if its bud opened today, and otherwise keeps whatever it had.
+pub spec fn dates_its_bloom(before: Bulb, after: Bulb, today: Date) -> Bool {
+  has_opened = before.flower is :bud and after.flower is :open | :seed_pod
+  if has_opened { after.bloom == today } else { after.bloom == before.bloom }
 }
 
 // The rest describes the middle of a day, when each bulb has had its weather and ripe plants have

@@ -226,7 +226,7 @@ export fn Garden.pass_day(edit self, weather: Weather) fails Problem {
     fails :calendar_ended
   }
 
-  // Each bulb wakes, sprouts and dies down on the day that it should, and misses no cold day.
+  // Each bulb wakes, sprouts, flowers and dies down on the right day, and misses no cold day.
   claim if succeeds {
     every id, bulb in old @bulbs {
       day_rules.is_a_day_older(bulb, @bulbs[id], old @today, weather)
@@ -234,6 +234,9 @@ export fn Garden.pass_day(edit self, weather: Weather) fails Problem {
   }
 
   claim every id in old @bulbs.size..@bulbs.size { rules.is_just_formed(@bulbs, id) }
+
+  // **Bloom dates.** A bloom date is the day on which the bud opened.
+  claim every id, bulb in old @bulbs { day_rules.dates_its_bloom(bulb, @bulbs[id], old @today) }
 
   // **Flowering.** A bulb gains at most one cold day, and only if it really was cold.
   claim every id, bulb in @bulbs {
@@ -306,8 +309,21 @@ export fn Garden.blooms(self, year: Int) -> List<Bloom> {
     if bulb.bloom is some(date) and date.year == year { result.has(Bloom { bulb: id, date }) }
   }
 
+  // **Bloom dates.** It lists only that year's flowers, each of them once, in order.
+  claim every bloom in result { bloom.date.year == year }
+  claim result.all_distinct(bloom => bloom.bulb)
+  claim every i in 1..result.size { result[i - 1].date <= result[i].date }
+  claim every i in 1..result.size {
+    if result[i - 1].date == result[i].date { result[i - 1].bulb < result[i].bulb }
+  }
+
   var blooms = List<Bloom>()
   for id, bulb in @bulbs {
+    invariant every bloom in blooms { bloom.bulb < id }
+    invariant every j in 0..blooms.size {
+      every i in 0..j { blooms[i].bulb < blooms[j].bulb }
+    }
+
     if bulb.bloom is some(date) and date.year == year { blooms.push(Bloom { bulb: id, date }) }
   }
 

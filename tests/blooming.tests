@@ -16,6 +16,21 @@ test "in a Dutch year, the favorite opens in April and drops its petals in May" 
   expect garden.record(id).flower == :seed_pod
 }
 
+test "a bloom date is the day whose weather opened the bud" {
+  var garden = october_garden()
+  id = buy_and_plant(edit garden)
+  pass_until(edit garden, 2028, 3, 11)
+
+  // Frost adds no warmth, and the bud stays shut a tenth of a degree-day short of its 300.
+  pass_days(edit garden, 9, day_at(300))
+  garden.pass_day(day_at(299))
+  pass_days(edit garden, 3, day_at(-50))
+  expect garden.record(id).flower == :bud and garden.blooms(2028).is_empty()
+  garden.pass_day(day_at(1))
+  expect garden.record(id).flower == :open
+  expect garden.blooms(2028) == [Bloom { bulb: id, date: date(2028, 3, 24) }]
+}
+
 test "blooms are listed by date, and then by number" {
   var garden = october_garden()
   for id, warmth_to_bloom in [450, 200, 450, 200] {
