@@ -7,6 +7,12 @@ test "shade fades with distance, and ends at 12 cm" {
   expect canopy.shade_at(at(-8, -8)) == 160
 }
 
+test "shade is rounded down once for each point, and not for each plant" {
+  var canopy = Canopy.new()
+  for x in [6, 6, -6] { canopy.add(at(x, 0), 2) }
+  expect canopy.shade_at(at(0, 0)) == 3 + 1
+}
+
 type Near = Int where -20 <= it <= 20
 
 test "the squares give the same shade as looking at every plant" (

@@ -6,6 +6,7 @@ import ./bulb { Bulb, BulbId }
 import ./canopy { Canopy }
 import ./day_rules
 import ./family { Relative }
+import ./food_rules
 import ./problem { Problem }
 import ./rules
 import ./spot { Area, Spot }
@@ -270,8 +271,21 @@ fn Garden.end_ripe_growth(edit self) {
 }
 
 fn canopy_of(bulbs: [Bulb]) -> Canopy {
+  claim every spot: Spot {
+    result.shade_over(spot) == food_rules.shade_over(bulbs, spot)
+  }
+
   var canopy = Canopy.new()
-  for bulb in bulbs {
+  for id, bulb in bulbs {
+    invariant every spot: Spot {
+      canopy.leaves_at(spot) == food_rules.leaves_at(bulbs[..id], spot.x, spot.y)
+    }
+
+    invariant every spot: Spot {
+      canopy.shade_over(spot) == food_rules.shade_over(bulbs[..id], spot)
+    }
+
+    proof food_rules.shade_of_one_more(bulbs, id)
     if bulb.stage is :in_leaf { canopy.add(bulb.planted_spot(), bulb.leaf_area) }
   }
 

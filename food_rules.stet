@@ -1,0 +1,39 @@
+// What leaves produce. Like rules.stet, this calls none of the code that it judges.
+
+part proofs/shade
+
+import ./bulb { Bulb }
+import ./spot { Spot }
+
+// The area of the green leaves that grow at one point.
+pub spec fn leaves_at(bulbs: [Bulb], x: Int, y: Int) -> Int {
+  bulbs.sum(bulb => if grows_at(bulb, x, y) { bulb.leaf_area } else { 0 })
+}
+
+spec fn grows_at(bulb: Bulb, x: Int, y: Int) -> Bool {
+  bulb.stage is :in_leaf and bulb.spot is some(spot) and spot.x == x and spot.y == y
+}
+
+// Leaves shade their own point in full, and cast nothing at 12 cm or more.
+pub spec fn shade_cast(leaf_area: Int, dx: Int, dy: Int) -> Int {
+  if dx * dx + dy * dy >= 144 { 0 } else { leaf_area * (144 - dx * dx - dy * dy) / 144 }
+}
+
+// The shade that's cast on a spot from every point around it.
+pub spec fn shade_over(bulbs: [Bulb], spot: Spot) -> Int {
+  range_list(spot.x - 11, spot.x + 12).sum(x => shade_from_column(bulbs, spot, x))
+}
+
+spec fn shade_from_column(bulbs: [Bulb], spot: Spot, x: Int) -> Int {
+  range_list(spot.y - 11, spot.y + 12).sum(y => shade_from_point(bulbs, spot, x, y))
+}
+
+spec fn shade_from_point(bulbs: [Bulb], spot: Spot, x: Int, y: Int) -> Int {
+  shade_cast(leaves_at(bulbs, x, y), x - spot.x, y - spot.y)
+}
+
+// How much more shade a spot gets when a point that `had` some leaves gains more.
+pub spec fn extra_shade(had: Int, gained: Int, point: Spot, spot: Spot) -> Int {
+  (dx, dy) = (point.x - spot.x, point.y - spot.y)
+  shade_cast(had + gained, dx, dy) - shade_cast(had, dx, dy)
+}
