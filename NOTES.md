@@ -32,9 +32,11 @@
   to leaves, and half of what remains to any flower.
 - A flower opens after its variety's warmth, and drops its petals 150 degree-days later. Leaves die
   down 750 degree-days after the opening was due, or on 1 August at the latest.
-- Leaves earn by their area and the sunshine, and earn nothing at 0 °C or below.
-- Plants less than 12 cm apart shade each other. Daughters stay at their mother's spot until they're
-  lifted, so a clump crowds itself.
+- Each mg that's spent on leaves makes 2 mm². In full light, 10,000 mm² earn 1 mg for each minute of
+  sunshine, and 120 mg more each day. They earn nothing at 0 °C or below.
+- Leaves shade the ground less than 12 cm away, by their area times 1 - (distance / 12 cm)², and shade
+  themselves too. Under a shade of s mm², a plant gets 25,000 / (25,000 + s) of the light.
+- Daughters stay at their mother's spot until they're lifted, so a clump crowds itself.
 - A seed pod takes a third of each day's earnings until it's cut.
 - A flowering plant has four equal leaves, and any other has one. Cut leaves don't grow back, and
   don't stop that spring's flower.

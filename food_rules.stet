@@ -1,9 +1,37 @@
-// What leaves produce. Like rules.stet, this calls none of the code that it judges.
+// What leaves produce. Like rules.stet, this calls none of the code that it judges, and takes its
+// numbers from NOTES.md.
 
 part proofs/shade
 
 import ./bulb { Bulb }
 import ./spot { Spot }
+import ./weather { Weather }
+
+// What a bulb adds to its earnings in a day, given the records of every bulb on that morning.
+pub spec fn earned(bulbs: [Bulb], bulb: Bulb, weather: Weather) -> Int {
+  spot = bulb.spot else return 0
+  earned_in_shade(bulb, shade_over(bulbs, spot), weather)
+}
+
+// It's all that its leaves produce, less a third for a seed pod.
+pub spec fn earned_in_shade(bulb: Bulb, shade: Int, weather: Weather) -> Int {
+  if bulb.stage is not :in_leaf { return 0 }
+  food = produced(bulb.leaf_area, shade, weather)
+  if bulb.flower is :seed_pod { food - food / 3 } else { food }
+}
+
+// A milligram takes 10,000 mm² of leaf for a minute of full light, and any day has 120 such minutes
+// besides its sunshine. 25,000 mm² of shade halves the light.
+pub spec fn produced(leaf_area: Int, shade: Int, weather: Weather) -> Int {
+  if weather.outdoors <= 0 or shade < 0 { return 0 }
+  leaf_area * (120 + weather.sunshine) * 25_000 / (25_000 + shade) / 10_000
+}
+
+// The most that a bulb could earn in a day, with nothing in its way. Frost allows nothing.
+pub spec fn most_earned(bulb: Bulb, weather: Weather) -> Int {
+  if bulb.stage is not :in_leaf or weather.outdoors <= 0 { return 0 }
+  bulb.leaf_area * (120 + weather.sunshine) / 10_000
+}
 
 // The area of the green leaves that grow at one point.
 pub spec fn leaves_at(bulbs: [Bulb], x: Int, y: Int) -> Int {

@@ -1,5 +1,6 @@
 // How much food leaves make from the light that reaches them.
 
+import ./food_rules
 import ./variety { Milligrams }
 import ./weather { Weather }
 
@@ -17,6 +18,12 @@ const light_per_milligram = 10_000
 pub fn food_made(leaf_area: Int, shade: Int, weather: Weather) -> Milligrams {
   claim if leaf_area >= 0 and shade >= 0 and weather.is_valid() { result >= 0 }
   claim if leaf_area == 0 { result == 0 }
+  claim if shade >= 0 { result == food_rules.produced(leaf_area, shade, weather) }
+
+  // Shade never helps.
+  claim if leaf_area >= 0 and shade >= 0 and weather.sunshine >= 0 {
+    result <= leaf_area * (120 + weather.sunshine) / 10_000
+  }
 
   if weather.outdoors <= 0 { return 0 }
   light = leaf_area * (overcast_light + weather.sunshine)

@@ -251,6 +251,20 @@ export fn Garden.pass_day(edit self, weather: Weather) fails Problem {
       or (old @bulbs).get(id) is some(before) and rules.has_green_leaves(before)
   }
 
+  // Each bulb earns just what its leaves produced, in that morning's shade.
+  claim if succeeds {
+    every id, bulb in old @bulbs {
+      @bulbs[id].earnings == bulb.earnings + food_rules.earned(old @bulbs, bulb, weather)
+    }
+  }
+
+  // None loses what it had earned, earns in frost, or makes more than the day's light allows.
+  claim if succeeds {
+    every id, bulb in old @bulbs {
+      0 <= @bulbs[id].earnings - bulb.earnings <= food_rules.most_earned(bulb, weather)
+    }
+  }
+
   if not weather.is_valid() { fail :bad_weather }
   tomorrow = @today.plus_days(1) else fail :calendar_ended
   canopy = canopy_of(@bulbs)
