@@ -1,6 +1,8 @@
 // Family trees, read from the bulbs' records.
 
 import ./bulb { Bulb, BulbId }
+import ./family_rules
+import ./rules
 
 pub data Relative {
   bulb: BulbId,
@@ -10,12 +12,28 @@ pub data Relative {
 
 // This keeps its own stack, since a line can be thousands of years long and C's stack may be small.
 pub fn tree(bulbs: [Bulb], root: BulbId) -> List<Relative> {
+  proved require 0 <= root < bulbs.size
+  proved require every id in 0..bulbs.size { rules.has_one_mother(bulbs, id) }
+  proved require every id in 0..bulbs.size { rules.feeds_her_daughters(bulbs, id) }
+  claim family_rules.lists_the_family(bulbs, root, result)
+  claim family_rules.has_true_generations(bulbs, root, result)
+
   var relatives = List<Relative>()
   var pending: List<Relative> = [Relative { bulb: root, generation: 0 }]
   while pending.pop() is some(relative) {
+    invariant family_rules.has_true_generations(bulbs, root, relatives)
+    invariant family_rules.has_true_generations(bulbs, root, pending)
+    invariant family_rules.misses_none(bulbs, root, relatives, pending)
+
     relatives.push(relative)
     mother = bulbs[relative.bulb]
     for id in reverse mother.first_daughter..mother.first_daughter + mother.daughter_count {
+      invariant family_rules.has_true_generations(bulbs, root, pending)
+      invariant family_rules.misses_only_daughters(
+        bulbs, root, relatives, pending, relative.bulb, id,
+      )
+
+      prove bulbs[id].mother == relative.bulb
       pending.push(Relative { bulb: id, generation: relative.generation + 1 })
     }
   }

@@ -6,6 +6,7 @@ import ./bulb { Bulb, BulbId }
 import ./canopy { Canopy }
 import ./day_rules
 import ./family { Relative }
+import ./family_rules
 import ./food_rules
 import ./problem { Problem }
 import ./rules
@@ -362,6 +363,12 @@ export fn Garden.blooms(self, year: Int) -> List<Bloom> {
 // Returns a bulb and all of its descendants, living or not. Each is followed by its replacement's
 // family and then by each offset's, so indenting by generation draws the tree.
 export fn Garden.family_tree(self, id: BulbId) -> List<Relative> fails Problem {
+  claim if 0 <= id < @bulbs.size { succeeds } else { fails :unknown_bulb }
+
+  // **Family trees.**
+  claim if succeeds { family_rules.lists_the_family(@bulbs, id, result) }
+  claim if succeeds { family_rules.has_true_generations(@bulbs, id, result) }
+
   if not 0 <= id < @bulbs.size { fail :unknown_bulb }
   family.tree(@bulbs, id)
 }
