@@ -17,6 +17,8 @@ pub fn tree(bulbs: [Bulb], root: BulbId) -> List<Relative> {
   proved require every id in 0..bulbs.size { rules.feeds_her_daughters(bulbs, id) }
   claim family_rules.lists_the_family(bulbs, root, result)
   claim family_rules.has_true_generations(bulbs, root, result)
+  claim family_rules.is_in_drawing_order(bulbs, root, result)
+  claim terminates
 
   var relatives = List<Relative>()
   var pending: List<Relative> = [Relative { bulb: root, generation: 0 }]
@@ -24,7 +26,12 @@ pub fn tree(bulbs: [Bulb], root: BulbId) -> List<Relative> {
     invariant family_rules.has_true_generations(bulbs, root, relatives)
     invariant family_rules.has_true_generations(bulbs, root, pending)
     invariant family_rules.misses_none(bulbs, root, relatives, pending)
+    invariant family_rules.is_in_drawing_order(bulbs, root, relatives)
+    invariant family_rules.is_stacked_in_order(bulbs, pending)
+    invariant family_rules.has_next_on_top(bulbs, root, relatives, pending)
+    decreases family_rules.count_unlisted(bulbs, relatives)
 
+    proof family_rules.listing_makes_progress(bulbs, relatives, relative)
     relatives.push(relative)
     mother = bulbs[relative.bulb]
     for id in reverse mother.first_daughter..mother.first_daughter + mother.daughter_count {
@@ -32,6 +39,8 @@ pub fn tree(bulbs: [Bulb], root: BulbId) -> List<Relative> {
       invariant family_rules.misses_only_daughters(
         bulbs, root, relatives, pending, relative.bulb, id,
       )
+      invariant family_rules.is_stacked_in_order(bulbs, pending)
+      invariant family_rules.has_daughter_on_top(bulbs, pending, relative.bulb, id)
 
       prove bulbs[id].mother == relative.bulb
       pending.push(Relative { bulb: id, generation: relative.generation + 1 })

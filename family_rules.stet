@@ -54,3 +54,24 @@ pub spec fn has_true_generations(bulbs: [Bulb], root: BulbId, relatives: [Relati
       and relative.generation == generation_of(bulbs, relative.bulb, root)
   }
 }
+
+// The root comes first. A replacement comes straight after her mother, and an offset straight after
+// the family of the sister before her.
+pub spec fn is_in_drawing_order(bulbs: [Bulb], root: BulbId, relatives: [Relative]) -> Bool {
+  (relatives.is_empty() or relatives[0].bulb == root)
+    and every i in 1..relatives.size { comes_next(bulbs, relatives[i - 1].bulb, relatives[i].bulb) }
+}
+
+spec fn comes_next(bulbs: [Bulb], previous: BulbId, id: BulbId) -> Bool {
+  is_replacement_of(bulbs, previous, id) or is_next_offset(bulbs, previous, id)
+}
+
+spec fn is_replacement_of(bulbs: [Bulb], previous: BulbId, id: BulbId) -> Bool {
+  mother_of(bulbs, id) is some(mother) and mother == previous and id == bulbs[mother].first_daughter
+}
+
+spec fn is_next_offset(bulbs: [Bulb], previous: BulbId, id: BulbId) -> Bool {
+  mother_of(bulbs, id) is some(mother)
+    and id > bulbs[mother].first_daughter
+    and is_in_family(bulbs, previous, id - 1)
+}

@@ -165,6 +165,7 @@ export fn Garden.lift(edit self, area: Area) -> Harvest fails Problem {
   }
 
   claim if succeeds { rules.has_only_ids_below(result, @bulbs.size) }
+  claim if succeeds { result.display.is_sorted() and result.growing_on.is_sorted() }
 
   // Nothing alive is left in the area, and nothing outside it is disturbed.
   claim if succeeds {
@@ -203,6 +204,7 @@ fn Garden.end_growth_in(edit self, area: Area) {
 fn Garden.dig_up(edit self, area: Area) -> Harvest {
   claim rules.has_dug_up(old @bulbs, @bulbs, area, @bulbs.size)
   claim rules.has_sorted(old @bulbs, result, area, @bulbs.size)
+  claim result.display.is_sorted() and result.growing_on.is_sorted()
 
   spec before = @bulbs
   var harvest = Harvest { display: [], growing_on: [] }
@@ -368,6 +370,7 @@ export fn Garden.family_tree(self, id: BulbId) -> List<Relative> fails Problem {
   // **Family trees.**
   claim if succeeds { family_rules.lists_the_family(@bulbs, id, result) }
   claim if succeeds { family_rules.has_true_generations(@bulbs, id, result) }
+  claim if succeeds { family_rules.is_in_drawing_order(@bulbs, id, result) }
 
   if not 0 <= id < @bulbs.size { fail :unknown_bulb }
   family.tree(@bulbs, id)

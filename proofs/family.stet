@@ -43,6 +43,49 @@ pub spec fn misses_only_daughters(
   }
 }
 
+// Each pending relative is the offset who's due after the family of the one above her on the stack.
+pub spec fn is_stacked_in_order(bulbs: [Bulb], pending: [Relative]) -> Bool {
+  every i in 1..pending.size { is_next_offset(bulbs, pending[i].bulb, pending[i - 1].bulb) }
+}
+
+pub spec fn has_next_on_top(
+  bulbs: [Bulb],
+  root: BulbId,
+  listed: [Relative],
+  pending: [Relative],
+) -> Bool {
+  top = pending.last() else return true
+  if listed.last() is some(last) {
+    comes_next(bulbs, last.bulb, top.bulb)
+  } else {
+    top.bulb == root
+  }
+}
+
+// The same, while those of `mother`'s daughters who come before `end` have yet to be pushed.
+pub spec fn has_daughter_on_top(
+  bulbs: [Bulb],
+  pending: [Relative],
+  mother: BulbId,
+  end: BulbId,
+) -> Bool {
+  top = pending.last() else return true
+  0 <= mother < bulbs.size
+    and if end < bulbs[mother].first_daughter + bulbs[mother].daughter_count {
+      top.bulb == end and mother_of(bulbs, end) == mother
+    } else {
+      is_next_offset(bulbs, mother, top.bulb)
+    }
+}
+
+pub spec fn count_unlisted(bulbs: [Bulb], listed: [Relative]) -> Int {
+  range_list(0, bulbs.size).sum(id => unlisted(listed, id))
+}
+
+spec fn unlisted(listed: [Relative], id: BulbId) -> Int {
+  if times_listed(listed, id) == 0 { 1 } else { 0 }
+}
+
 proof fn family_is_younger(bulbs: [Bulb], id: BulbId, root: BulbId) {
   about is_in_family(bulbs, id, root)
 
@@ -77,4 +120,16 @@ proof fn branches_are_apart(bulbs: [Bulb], id: BulbId, mother: BulbId, daughter:
   claim is_in_family(bulbs, id, daughter) == (branch_of(bulbs, id, mother) == daughter)
 
   if mother_of(bulbs, id) is some(above) { branches_are_apart(bulbs, above, mother, daughter) }
+}
+
+pub proof fn listing_makes_progress(bulbs: [Bulb], listed: [Relative], next: Relative) {
+  require 0 <= next.bulb < bulbs.size, times_listed(listed, next.bulb) == 0
+  claim count_unlisted(bulbs, listed + [next]) < count_unlisted(bulbs, listed)
+
+  sum_differs_at(
+    range_list(0, bulbs.size),
+    next.bulb,
+    id => unlisted(listed, id),
+    id => unlisted(listed + [next], id),
+  )
 }
