@@ -124,6 +124,18 @@ pub spec fn keeps_records(before: [Bulb], after: [Bulb]) -> Bool {
   before.size <= after.size and every id in 0..before.size { keeps_record(before[id], after[id]) }
 }
 
+// Cold and food come only from a day's weather, so a new bulb has had neither.
+pub spec fn gains_no_cold_or_food(before: [Bulb], after: [Bulb]) -> Bool {
+  every id, bulb in after {
+    bulb.cold_days == cold_days_of(before, id) and bulb.earnings == earnings_of(before, id)
+  }
+}
+
+// Only a bulb that's bought has no mother, so none appears from nowhere.
+pub spec fn adds_only_daughters(before: [Bulb], after: [Bulb]) -> Bool {
+  every id in before.size..after.size { after[id].mother is not none }
+}
+
 // A bulb that's spent or dead never changes again.
 pub spec fn keeps_record(before: Bulb, after: Bulb) -> Bool {
   after.variety == before.variety
@@ -170,7 +182,7 @@ pub spec fn is_lifted_from(before: Bulb, after: Bulb, area: Area) -> Bool {
 pub spec fn has_ended_growth(before: [Bulb], after: [Bulb], area: Area, done: Int) -> Bool {
   before.size <= after.size and every id, bulb in after {
     if id >= before.size {
-      is_new(bulb) and bulb.stage is :resting and is_in(bulb, area)
+      is_just_formed(after, id) and is_in(bulb, area)
     } else if id < done and before[id].stage is :in_leaf and is_in(before[id], area) {
       has_died_down(before[id], bulb)
     } else {

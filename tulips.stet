@@ -14,32 +14,20 @@ import ./spot { Area, Spot }
 import ./variety { Milligrams, Variety, max_bought_weight }
 import ./weather { Weather }
 
+// A rule that compares before and after is claimed on each export that edits a Garden, because the
+// C header lists a `claim every method` as not proved even when it is. test/hosts.sh fails if such
+// an export leaves one out.
+
 // Every bulb that the gardener has ever had, in the ground or in the shed.
 pub type Garden { today: Date, bulbs: List<Bulb> = [] }
   // **Flowering.**
   claim every bulb in @bulbs { rules.flowers_by_the_rule(bulb) }
-  // Cold comes only from the weather, so a new bulb has had none.
-  claim every method except [pass_day] {
-    every id, bulb in @bulbs { bulb.cold_days == rules.cold_days_of(old @bulbs, id) }
-  }
   // **Mothers.**
   claim every id in 0..@bulbs.size { rules.has_one_mother(@bulbs, id) }
-  // Only a bulb that's bought has no mother, so none appears from nowhere.
-  claim every method except [buy] {
-    every id in old @bulbs.size..@bulbs.size { @bulbs[id].mother is not none }
-  }
   // **Food.**
   claim every bulb in @bulbs { rules.has_sound_stores(bulb) }
   claim every id in 0..@bulbs.size { rules.feeds_her_daughters(@bulbs, id) }
   claim every id in 0..@bulbs.size { rules.passes_on_her_food(@bulbs, id) }
-  // Only a day in leaf brings in food, so a new bulb has earned none.
-  claim every method except [pass_day] {
-    every id, bulb in @bulbs { bulb.earnings == rules.earnings_of(old @bulbs, id) }
-  }
-  // Only passing a day moves the calendar.
-  claim every method except [pass_day] { @today == old @today }
-  // **Records.**
-  claim every method { rules.keeps_records(old @bulbs, @bulbs) }
 
 pub data Bloom { bulb: BulbId, date: Date }
 
@@ -73,6 +61,8 @@ export fn Garden.record(self, id: BulbId) -> Bulb fails Problem {
 
 // Puts a new bulb in the shed, and returns its number.
 export fn Garden.buy(edit self, variety: Variety, weight: Milligrams) -> BulbId fails Problem {
+  claim rules.keeps_records(old @bulbs, @bulbs)
+  claim @today == old @today and rules.gains_no_cold_or_food(old @bulbs, @bulbs)
   claim if fails { identical(self, old self) }
   claim if not action_rules.is_possible_variety(variety) {
     fails :bad_variety
@@ -98,6 +88,9 @@ export fn Garden.buy(edit self, variety: Variety, weight: Milligrams) -> BulbId 
 
 // Plants a bulb from the shed. Several bulbs may share a spot.
 export fn Garden.plant(edit self, id: BulbId, spot: Spot) fails Problem {
+  claim rules.keeps_records(old @bulbs, @bulbs)
+  claim @today == old @today and rules.gains_no_cold_or_food(old @bulbs, @bulbs)
+  claim rules.adds_only_daughters(old @bulbs, @bulbs)
   claim if fails { identical(self, old self) }
   claim action_rules.changes_only(old @bulbs, @bulbs, id)
   claim if not 0 <= id < @bulbs.size {
@@ -118,6 +111,9 @@ export fn Garden.plant(edit self, id: BulbId, spot: Spot) fails Problem {
 // Cuts off a bud, a flower or a seed pod, which saves the food that would have gone to seed. A bud
 // that's cut never gets a bloom date.
 export fn Garden.cut_flower(edit self, id: BulbId) fails Problem {
+  claim rules.keeps_records(old @bulbs, @bulbs)
+  claim @today == old @today and rules.gains_no_cold_or_food(old @bulbs, @bulbs)
+  claim rules.adds_only_daughters(old @bulbs, @bulbs)
   claim if fails { identical(self, old self) }
   claim action_rules.changes_only(old @bulbs, @bulbs, id)
   claim if not 0 <= id < @bulbs.size {
@@ -135,6 +131,9 @@ export fn Garden.cut_flower(edit self, id: BulbId) fails Problem {
 // Cuts off one or more leaves, as a long stem for the vase does. A flowering plant has four, and
 // any other has one.
 export fn Garden.cut_leaves(edit self, id: BulbId, count: Int) fails Problem {
+  claim rules.keeps_records(old @bulbs, @bulbs)
+  claim @today == old @today and rules.gains_no_cold_or_food(old @bulbs, @bulbs)
+  claim rules.adds_only_daughters(old @bulbs, @bulbs)
   claim if fails { identical(self, old self) }
   claim action_rules.changes_only(old @bulbs, @bulbs, id)
   claim if not 0 <= id < @bulbs.size {
@@ -152,6 +151,9 @@ export fn Garden.cut_leaves(edit self, id: BulbId, count: Int) fails Problem {
 // Digs up every living bulb in an area, sorts them, and puts them in the shed. A plant that's still
 // in leaf stops earning, and yields the daughters that it can afford so far.
 export fn Garden.lift(edit self, area: Area) -> Harvest fails Problem {
+  claim rules.keeps_records(old @bulbs, @bulbs)
+  claim @today == old @today and rules.gains_no_cold_or_food(old @bulbs, @bulbs)
+  claim rules.adds_only_daughters(old @bulbs, @bulbs)
   claim if area.min_x > area.max_x or area.min_y > area.max_y { fails :bad_area } else { succeeds }
   claim if fails { identical(self, old self) }
 
@@ -221,6 +223,8 @@ fn Garden.dig_up(edit self, area: Area) -> Harvest {
 
 // Takes every bulb through today's weather, and moves on to tomorrow.
 export fn Garden.pass_day(edit self, weather: Weather) fails Problem {
+  claim rules.keeps_records(old @bulbs, @bulbs)
+  claim rules.adds_only_daughters(old @bulbs, @bulbs)
   claim if fails { identical(self, old self) }
   claim if not day_rules.is_possible_weather(weather) {
     fails :bad_weather

@@ -1,8 +1,10 @@
 #!/bin/sh
-# Builds the library for C, and runs its C callers. It runs in the package's folder.
+# Releases the library for C, and runs its C callers. It runs in the package's folder.
 set -e
 
-stet build --lib c tulips.stet -o dist/c
+# This is README.md's command, without the tests, which `stet test` runs by itself.
+stet release --lib c tulips.stet -o dist/c --no-tests
+sh hosts/c/check_header.sh dist/c/tulips.h
 
 compile() {
   cc -O2 -Wall -Wextra -Werror -iquote dist/c "hosts/c/$1.c" dist/c/tulips_rt.c dist/c/libtulips.a \

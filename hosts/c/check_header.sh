@@ -1,0 +1,27 @@
+#!/bin/sh
+# Checks what the given header tells a C programmer about the proofs.
+set -e
+
+header=$1
+
+if grep -E -A3 'and not proved:|claims are weak' "$header"; then
+  echo "The header says that a claim isn't proved, or is weak."
+  exit 1
+fi
+
+# Fails if an export that edits a garden doesn't claim the rule $1, unless it's the export $2.
+expect_claimed() {
+  awk -v rule="rules.$1(old @bulbs, @bulbs)" -v exempt="tulips_Garden_$2(" '
+    /^$/ { is_claimed = 0 }
+    /^\/\/ - `/ && index($0, rule) { is_claimed = 1 }
+    /^static inline .*\(tulips_Garden \*self.*;$/ && !/tulips_drop_/ {
+      edits++
+      if (!is_claimed && !index($0, exempt)) { print "No claim of " rule ": " $0; missing++ }
+    }
+    END { exit missing || edits < 6 }
+  ' "$header"
+}
+
+expect_claimed keeps_records
+expect_claimed gains_no_cold_or_food pass_day
+expect_claimed adds_only_daughters buy
