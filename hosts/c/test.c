@@ -48,6 +48,35 @@ static void test_bloom_dates(void) {
   tulips_drop_Garden(&garden);
 }
 
+static void test_cutting(void) {
+  tulips_Garden garden;
+  begin(&garden);
+  pass_days(&garden, 170);
+
+  tulips_Bulb before = tulips_Garden_record(&garden, 0).ok;
+  EXPECT(before.flower == tulips_Flower_open && before.leaves == 4);
+  EXPECT(tulips_Garden_cut_flower(&garden, 0).kind == tulips_NothingOrProblem_ok);
+  EXPECT(tulips_Garden_cut_leaves(&garden, 0, 3).kind == tulips_NothingOrProblem_ok);
+  tulips_NothingOrProblem refused = tulips_Garden_cut_leaves(&garden, 0, INT64_MAX);
+  EXPECT(refused.kind == tulips_NothingOrProblem_failed && refused.failed == tulips_Problem_no_such_leaves);
+
+  tulips_Bulb after = tulips_Garden_record(&garden, 0).ok;
+  EXPECT(after.flower == tulips_Flower_cut && after.bloom.is_some && after.bloom.value.day == 27);
+  EXPECT(after.leaves == 1 && after.leaf_area == before.leaf_area / 4);
+  tulips_drop_Garden(&garden);
+}
+
+// The proofs take a Date to be real, so C mustn't be able to start a garden on any other.
+static void test_an_impossible_date_is_stopped(void) {
+  tulips_Garden garden;
+  tulips_Date no_leap_year = {.year = 2027, .month = 2, .day = 29};
+  EXPECT(tulips_TRY(NULL, tulips_Garden_new(&no_leap_year, &garden)) != tulips_RETURNED);
+
+  tulips_Date leap_year = {.year = 2028, .month = 2, .day = 29};
+  EXPECT(tulips_TRY(NULL, tulips_Garden_new(&leap_year, &garden)) == tulips_RETURNED);
+  tulips_drop_Garden(&garden);
+}
+
 static void test_lifting(void) {
   tulips_Garden garden;
   begin(&garden);
@@ -142,6 +171,8 @@ static void test_a_line_of_five_centuries(void) {
 int main(void) {
   test_a_mistake_keeps_the_garden();
   test_bloom_dates();
+  test_cutting();
+  test_an_impossible_date_is_stopped();
   test_lifting();
   test_family_tree();
   test_large_field(2000, 0);
