@@ -23,10 +23,10 @@ pub fn tree(bulbs: [Bulb], root: BulbId) -> List<Relative> {
   var relatives = List<Relative>()
   var pending: List<Relative> = [Relative { bulb: root, generation: 0 }]
   while pending.pop() is some(relative) {
-    invariant family_rules.has_true_generations(bulbs, root, relatives)
     invariant family_rules.has_true_generations(bulbs, root, pending)
     invariant family_rules.misses_none(bulbs, root, relatives, pending)
-    invariant family_rules.is_in_drawing_order(bulbs, root, relatives)
+
+    // The stack holds the relatives in the reverse of the order in which they're due.
     invariant family_rules.is_stacked_in_order(bulbs, pending)
     invariant family_rules.has_next_on_top(bulbs, root, relatives, pending)
     decreases family_rules.count_unlisted(bulbs, relatives)
@@ -35,7 +35,6 @@ pub fn tree(bulbs: [Bulb], root: BulbId) -> List<Relative> {
     relatives.push(relative)
     mother = bulbs[relative.bulb]
     for id in reverse mother.first_daughter..mother.first_daughter + mother.daughter_count {
-      invariant family_rules.has_true_generations(bulbs, root, pending)
       invariant family_rules.misses_only_daughters(
         bulbs, root, relatives, pending, relative.bulb, id,
       )

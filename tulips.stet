@@ -197,6 +197,7 @@ fn Garden.end_growth_in(edit self, area: Area) {
 
   spec before = @bulbs
   for id in 0..@bulbs.size {
+    // The claim holds of the bulbs so far.
     invariant rules.has_ended_growth(before, @bulbs, area, id)
 
     if @bulbs[id].stage is :in_leaf and @bulbs[id].lies_in(area) { @replace_by_daughters(id) }
@@ -285,6 +286,7 @@ fn Garden.end_ripe_growth(edit self) {
 
   spec before = @bulbs
   for id in 0..@bulbs.size {
+    // The claim holds of the bulbs so far.
     invariant day_rules.has_ended_ripe_growth(before, @bulbs, @today, id)
 
     if @bulbs[id].is_ripe(@today) { @replace_by_daughters(id) }
@@ -354,7 +356,6 @@ export fn Garden.blooms(self, year: Int) -> List<Bloom> {
 
   var blooms = List<Bloom>()
   for id, bulb in @bulbs {
-    invariant every bloom in blooms { bloom.bulb < id }
     invariant every j in 0..blooms.size {
       every i in 0..j { blooms[i].bulb < blooms[j].bulb }
     }

@@ -14,9 +14,6 @@ proof fn far_squares_cast_nothing(had: Int, gained: Int, point: Spot, spot: Spot
   spec dx = point.x - spot.x
   spec dy = point.y - spot.y
   prove is_in_a_near_square(point, spot) or not -12 < dx < 12 or not -12 < dy < 12
-  prove -12 < dx < 12 or dx * dx >= 144
-  prove -12 < dy < 12 or dy * dy >= 144
-  prove dx * dx >= 0 and dy * dy >= 0
 }
 
 proof fn one_square_changes(before: Canopy, after: Canopy, point: Spot, gained: Int, spot: Spot) {

@@ -10,7 +10,6 @@ pub proof fn shade_of_one_more(bulbs: [Bulb], id: Int) {
       == shade_over(bulbs[..id], spot) + shade_added(bulbs[..id], bulbs[id], spot)
   } by {
     shade_of_one_more_on(bulbs[..id], bulbs[id], spot)
-    prove bulbs[..id + 1] == bulbs[..id] + [bulbs[id]]
   }
 }
 
@@ -24,11 +23,6 @@ proof fn shade_of_one_more_on(bulbs: [Bulb], bulb: Bulb, spot: Spot) {
   claim shade_over(bulbs + [bulb], spot) == shade_over(bulbs, spot) + shade_added(bulbs, bulb, spot)
 
   columns_with_one_more(bulbs, bulb, spot, spot.x - 11, spot.x + 12)
-  if bulb.spot is some(point) {
-    prove if not -11 <= point.x - spot.x <= 11 or not -11 <= point.y - spot.y <= 11 {
-      shade_added(bulbs, bulb, spot) == 0
-    }
-  }
 }
 
 proof fn columns_with_one_more(bulbs: [Bulb], bulb: Bulb, spot: Spot, from: Int, to: Int) {
