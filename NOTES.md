@@ -18,7 +18,12 @@
    just those that are large enough to flower.
 5. My records are never rewritten: a bulb keeps its number, variety, weight, mother and bloom date.
    One that's spent or dead never changes again.
-6. An action that's refused changes nothing.
+6. An action that's refused changes nothing, and a valid one is never refused.
+7. A plant earns just what its leaves produce, and never loses it. Her daughters get all of her food,
+   unless it's too little to make a bulb.
+8. A bloom date is the day that the flower opened, and a year's list has each of its flowers once.
+9. A family tree has its root and each descendant once, and no other bulb.
+10. Buying, planting or cutting one bulb changes no other.
 
 ## Other rules
 - A bulb rests from when it's formed until 1 September. One that's bought from September to May is
@@ -29,7 +34,7 @@
 - A bulb that hasn't sprouted by 1 June dies, even in the shed.
 - The soil is taken to be as warm as the air. Frost, rain and disease harm nothing.
 - The shoot costs 40 mg for each cm of depth, and a bulb that can't pay dies. Half of the rest goes
-  to leaves, and half of what remains to any flower.
+  to leaves, and half of what remains to any flower. Amounts are rounded down.
 - A flower opens after its variety's warmth, and drops its petals 150 degree-days later. Leaves die
   down 750 degree-days after the opening was due, or on 1 August at the latest.
 - Each mg that's spent on leaves makes 2 mm². In full light, 10,000 mm² earn 1 mg for each minute of
@@ -47,4 +52,5 @@
   that's lifted keeps its cold and warmth.
 - Inputs are refused outside these ranges, to catch wrong units: a bought or flowering weight of 1 mg
   to 1 kg, a depth of 1 to 100 cm, a position within 100 km, -90 to 60 °C, 0 to 1,440 minutes of sun,
-  0 to 365 cold days, 1 to 1,000 degree-days to bloom, and 0 to 5 offsets.
+  0 to 365 cold days, 1 to 1,000 degree-days to bloom, and 0 to 5 offsets. The calendar ends on
+  31 December 9999, which can't be passed.
