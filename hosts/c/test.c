@@ -125,6 +125,56 @@ static void test_a_mistake_keeps_the_garden(void) {
   tulips_drop_Garden(&garden);
 }
 
+#define EXPECT_RETURNS(call) EXPECT(tulips_TRY(NULL, call) == tulips_RETURNED)
+
+// Gives the numbers to every call, in a garden that has bulb 0 in flower and bulb 1 in the shed.
+static void make_every_call(int64_t a, int64_t b, int64_t c) {
+  tulips_Garden other;
+  tulips_Date date = {.year = a, .month = b, .day = c};
+  EXPECT_RETURNS(tulips_Garden_new(&date, &other));
+  tulips_drop_Garden(&other);
+
+  tulips_Garden garden;
+  begin(&garden);
+  pass_days(&garden, 170);
+  EXPECT(tulips_Garden_buy(&garden, &favorite, 35000).ok == 1);
+
+  tulips_Variety variety = {.tag = a, .flowering_weight = a, .cold_days = b, .warmth_to_bloom = c, .max_offsets = b};
+  tulips_Spot spot = {.x = a, .y = b, .depth = c};
+  tulips_Weather weather = {.outdoors = a, .shed = b, .sunshine = c};
+  EXPECT_RETURNS(tulips_Garden_buy(&garden, &variety, 35000));
+  EXPECT_RETURNS(tulips_Garden_buy(&garden, &favorite, a));
+  EXPECT_RETURNS(tulips_Garden_plant(&garden, 1, &spot));
+  EXPECT_RETURNS(tulips_Garden_plant(&garden, a, &spot));
+  EXPECT_RETURNS(tulips_Garden_cut_flower(&garden, a));
+  EXPECT_RETURNS(tulips_Garden_cut_leaves(&garden, a, b));
+  EXPECT_RETURNS(tulips_Garden_pass_day(&garden, &weather));
+  EXPECT_RETURNS(tulips_Garden_record(&garden, a));
+
+  tulips_BloomList blooms;
+  EXPECT_RETURNS(blooms = tulips_Garden_blooms(&garden, a));
+  tulips_drop_BloomList(&blooms);
+
+  tulips_RelativeListOrProblem tree;
+  EXPECT_RETURNS(tree = tulips_Garden_family_tree(&garden, a));
+  if (tree.kind == tulips_RelativeListOrProblem_ok) tulips_drop_RelativeList(&tree.ok);
+
+  tulips_Area area = {.min_x = a, .min_y = a, .max_x = b, .max_y = c};
+  tulips_HarvestOrProblem lifted;
+  EXPECT_RETURNS(lifted = tulips_Garden_lift(&garden, &area));
+  if (lifted.kind == tulips_HarvestOrProblem_ok) tulips_drop_Harvest(&lifted.ok);
+  tulips_drop_Garden(&garden);
+}
+
+// A ranged type in an export's arguments would stop the call before any claim applied to it.
+static void test_no_number_stops_a_call(void) {
+  static const int64_t numbers[] = {INT64_MIN, -1, 0, 1, 2, 13, 31, 32, 9999, 10000000, INT64_MAX};
+  size_t count = sizeof numbers / sizeof numbers[0];
+  for (size_t i = 0; i < count * count * count; i++) {
+    make_every_call(numbers[i % count], numbers[i / count % count], numbers[i / count / count]);
+  }
+}
+
 // Plants the heaviest bulbs in rows of 250 from the garden's far corner, gives them three years of
 // the longest and brightest springs, and lifts everything.
 static void test_large_field(int bulbs, int spacing) {
@@ -169,6 +219,7 @@ static void test_a_line_of_five_centuries(void) {
 
 int main(void) {
   test_a_mistake_keeps_the_garden();
+  test_no_number_stops_a_call();
   test_bloom_dates();
   test_cutting();
   test_an_impossible_date_is_refused();
