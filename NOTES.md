@@ -52,5 +52,5 @@
   that's lifted keeps its cold and warmth.
 - Inputs are refused outside these ranges, to catch wrong units: a bought or flowering weight of 1 mg
   to 1 kg, a depth of 1 to 100 cm, a position within 100 km, -90 to 60 °C, 0 to 1,440 minutes of sun,
-  0 to 365 cold days, 1 to 1,000 degree-days to bloom, and 0 to 5 offsets. The calendar ends on
-  31 December 9999, which can't be passed.
+  0 to 365 cold days, 1 to 1,000 degree-days to bloom, and 0 to 5 offsets. A garden begins on a
+  real day in the years 0 to 9999, and the calendar's last day can't be passed.

@@ -7,6 +7,17 @@ import ./rules
 import ./spot { Spot }
 import ./variety { Milligrams, Variety }
 
+pub spec fn is_possible_date(year: Int, month: Int, day: Int) -> Bool {
+  is_leap_year = year % 4 == 0 and (year % 100 != 0 or year % 400 == 0)
+  last_day = match month {
+    2 => if is_leap_year { 29 } else { 28 }
+    4 | 6 | 9 | 11 => 30
+    else => 31
+  }
+
+  0 <= year <= 9999 and 1 <= month <= 12 and 1 <= day <= last_day
+}
+
 pub spec fn is_possible_variety(variety: Variety) -> Bool {
   1 <= variety.flowering_weight <= 1_000_000
     and 0 <= variety.cold_days <= 365

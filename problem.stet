@@ -13,6 +13,7 @@ pub table Problem | message: Str {
   not_in_shed     | "that bulb isn't in the shed"
   no_flower       | "that bulb has no bud, flower or seed pod to cut"
   no_such_leaves  | "that bulb doesn't have that number of green leaves to cut"
+  bad_date        | "there's no such day in the years 0 to 9999"
 }
 
 // Returns a message for the gardener. It's never freed, and has no zero byte after it.

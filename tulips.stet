@@ -39,11 +39,15 @@ pub data Harvest {
   growing_on: List<BulbId>,
 }
 
-// Makes an empty garden, on the morning of the given day.
-export fn Garden.new(today: Date) -> Garden {
-  claim result.today == today and result.bulbs.is_empty()
+// Makes an empty garden, on the morning of the given day. January is month 1.
+export fn Garden.new(year: Int, month: Int, day: Int) -> Garden fails Problem {
+  claim if action_rules.is_possible_date(year, month, day) { succeeds } else { fails :bad_date }
+  claim if succeeds {
+    (result.today.year, result.today.month, result.today.day) == (year, month, day)
+      and result.bulbs.is_empty()
+  }
 
-  Garden { today }
+  Garden { today: Date.of(year, month, day) else fail :bad_date }
 }
 
 // Returns the day whose weather the garden is waiting for.

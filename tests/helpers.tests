@@ -21,7 +21,7 @@ pub fn spot_at(x: Int, depth: Int = 15) -> Spot { Spot { x, y: 0, depth } }
 
 pub fn row_from(min_x: Int, max_x: Int) -> Area { Area { min_x, min_y: 0, max_x, max_y: 0 } }
 
-pub fn october_garden() -> Garden { Garden.new(date(2027, 10, 15)) }
+pub fn october_garden() -> Garden { Garden.new(2027, 10, 15) }
 
 pub fn buy_and_plant(edit garden: Garden, weight: Int = 35_000, spot: Spot = spot_at(0)) -> BulbId {
   id = garden.buy(favorite, weight)

@@ -3,6 +3,15 @@ import ../tulips { Garden }
 import ../variety { Variety }
 import ./helpers { date, favorite, october_garden, spot_at }
 
+test "a garden can begin on any real day, and on no other" {
+  (year, month, day) = each((0, 1, 1), (2000, 2, 29), (2028, 2, 29), (9999, 12, 31))
+  expect Garden.new(year, month, day).date() == date(year, month, day)
+  expect Garden.new(each(2027, 2100), 2, 29) fails :bad_date
+  expect Garden.new(each(-1, 10_000), 1, 1) fails :bad_date
+  expect Garden.new(2027, each(0, 13), 1) fails :bad_date
+  expect Garden.new(2027, 4, each(0, 31)) fails :bad_date
+}
+
 test "bought bulbs are numbered in order, and stay in the shed until they're planted" {
   var garden = october_garden()
   expect garden.buy(favorite, 35_000) == 0
@@ -17,7 +26,7 @@ test "a bulb is awake when it's bought, except in summer" {
   (month, day, stage) =
     each((5, 31, "waiting"), (6, 1, "resting"), (8, 31, "resting"), (9, 1, "waiting"))
 
-  var garden = Garden.new(date(2028, month, day))
+  var garden = Garden.new(2028, month, day)
   expect garden.record(garden.buy(favorite, 35_000)).stage.name == stage
 }
 

@@ -16,7 +16,7 @@ test "a day is cold at 9 degrees or below, wherever the bulb lies" {
 }
 
 test "cold doesn't count until September" {
-  var garden = Garden.new(date(2027, 8, 1))
+  var garden = Garden.new(2027, 8, 1)
   id = buy_and_plant(edit garden)
   pass_days(edit garden, 33, day_at(50))
   expect garden.record(id).cold_days == 2
@@ -108,6 +108,6 @@ test "impossible weather is refused, and the day doesn't pass" {
 }
 
 test "the calendar's last day can't pass" {
-  var garden = Garden.new(date(9999, 12, 31))
+  var garden = Garden.new(9999, 12, 31)
   expect garden.pass_day(day_at(50)) fails :calendar_ended
 }

@@ -93,7 +93,9 @@ static void lift_and_replant(tulips_Garden *garden, const Habit *habit, int year
 
 // Makes a garden, tends it until the last spring's flowers are over, and prints their numbers.
 static void grow(tulips_Garden *garden, const Habit *habit) {
-  tulips_Garden_new(&(tulips_Date){.year = FIRST_SPRING - 1, .month = 10, .day = 15}, garden);
+  tulips_GardenOrProblem made = tulips_Garden_new(FIRST_SPRING - 1, 10, 15);
+  if (made.kind == tulips_GardenOrProblem_failed) give_up(made.failed);
+  *garden = made.ok;
   for (int used = 0; used < 5;) {
     tulips_IntOrProblem bought = tulips_Garden_buy(garden, &favorite, 31000 + 2000 * used);
     if (bought.kind == tulips_IntOrProblem_failed) give_up(bought.failed);

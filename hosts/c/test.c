@@ -16,9 +16,15 @@ static const tulips_Variety favorite = {
   .tag = 7, .flowering_weight = 15000, .cold_days = 98, .warmth_to_bloom = 300, .max_offsets = 2,
 };
 
+static tulips_Garden new_garden(int year, int month, int day) {
+  tulips_GardenOrProblem made = tulips_Garden_new(year, month, day);
+  EXPECT(made.kind == tulips_GardenOrProblem_ok);
+  return made.ok;
+}
+
 // Makes a garden in which bulb 0 has just been planted.
 static void begin(tulips_Garden *garden) {
-  tulips_Garden_new(&(tulips_Date){.year = 2027, .month = 10, .day = 15}, garden);
+  *garden = new_garden(2027, 10, 15);
   tulips_IntOrProblem bought = tulips_Garden_buy(garden, &favorite, 35000);
   EXPECT(bought.kind == tulips_IntOrProblem_ok && bought.ok == 0);
   tulips_Spot spot = {.x = 10, .y = 20, .depth = 15};
@@ -67,12 +73,12 @@ static void test_cutting(void) {
 }
 
 static void test_an_impossible_date_is_refused(void) {
-  tulips_Garden garden;
-  tulips_Date no_leap_year = {.year = 2027, .month = 2, .day = 29};
-  EXPECT(tulips_TRY(NULL, tulips_Garden_new(&no_leap_year, &garden)) == tulips_RETURNED);
+  tulips_GardenOrProblem made = tulips_Garden_new(2027, 2, 29);
+  EXPECT(made.kind == tulips_GardenOrProblem_failed && made.failed == tulips_Problem_bad_date);
 
-  tulips_Date leap_year = {.year = 2028, .month = 2, .day = 29};
-  EXPECT(tulips_TRY(NULL, tulips_Garden_new(&leap_year, &garden)) == tulips_RETURNED);
+  tulips_Garden garden = new_garden(2028, 2, 29);
+  tulips_Date today = tulips_Garden_date(&garden);
+  EXPECT(today.year == 2028 && today.month == 2 && today.day == 29);
   tulips_drop_Garden(&garden);
 }
 
@@ -129,10 +135,9 @@ static void test_a_mistake_keeps_the_garden(void) {
 
 // Gives the numbers to every call, in a garden that has bulb 0 in flower and bulb 1 in the shed.
 static void make_every_call(int64_t a, int64_t b, int64_t c) {
-  tulips_Garden other;
-  tulips_Date date = {.year = a, .month = b, .day = c};
-  EXPECT_RETURNS(tulips_Garden_new(&date, &other));
-  tulips_drop_Garden(&other);
+  tulips_GardenOrProblem made;
+  EXPECT_RETURNS(made = tulips_Garden_new(a, b, c));
+  if (made.kind == tulips_GardenOrProblem_ok) tulips_drop_Garden(&made.ok);
 
   tulips_Garden garden;
   begin(&garden);
@@ -178,8 +183,7 @@ static void test_no_number_stops_a_call(void) {
 // Plants the heaviest bulbs in rows of 250 from the garden's far corner, gives them three years of
 // the longest and brightest springs, and lifts everything.
 static void test_large_field(int bulbs, int spacing) {
-  tulips_Garden garden;
-  tulips_Garden_new(&(tulips_Date){.year = 2027, .month = 10, .day = 15}, &garden);
+  tulips_Garden garden = new_garden(2027, 10, 15);
   tulips_Variety giant = {.tag = INT64_MIN, .flowering_weight = 1, .warmth_to_bloom = 1000, .max_offsets = 5};
   for (int id = 0; id < bulbs; id++) {
     EXPECT(tulips_Garden_buy(&garden, &giant, tulips_max_bought_weight).kind == tulips_IntOrProblem_ok);
