@@ -2,6 +2,7 @@
 #include <stdio.h>
 #include <stdlib.h>
 #include <string.h>
+#include <time.h>
 #include "tulips.h"
 
 #define EXPECT(condition) \
@@ -221,6 +222,38 @@ static void test_a_line_of_five_centuries(void) {
   tulips_drop_Garden(&garden);
 }
 
+// These compare processor time, and allow for a busy machine and a coarse clock.
+static bool is_about_as_quick(clock_t time, clock_t usual) { return time <= 4 * usual + CLOCKS_PER_SEC / 50; }
+
+static void plant_in_bed(tulips_Garden *garden, int64_t id, int place) {
+  tulips_Spot spot = {.x = 12 * place, .y = 0, .depth = 15};
+  EXPECT(tulips_Garden_plant(garden, id, &spot).kind == tulips_NothingOrProblem_ok);
+}
+
+// Each autumn, lifts a bed and plants 100 of its display bulbs again.
+static clock_t time_years_of_a_bed(tulips_Garden *garden, int years) {
+  clock_t start = clock();
+  tulips_Area bed = {.min_x = 0, .min_y = 0, .max_x = 1200, .max_y = 100};
+  for (int year = 0; year < years; year++) {
+    pass_days(garden, 365);
+    tulips_Harvest harvest = tulips_Garden_lift(garden, &bed).ok;
+    for (size_t i = 0; i < harvest.display.size && i < 100; i++) plant_in_bed(garden, harvest.display.data[i], i);
+    tulips_drop_Harvest(&harvest);
+  }
+  return clock() - start;
+}
+
+static void test_an_old_bed_is_as_quick_as_a_young_one(void) {
+  tulips_Garden garden = new_garden(2027, 10, 15);
+  for (int i = 0; i < 100; i++) plant_in_bed(&garden, tulips_Garden_buy(&garden, &favorite, 35000).ok, i);
+  clock_t young = time_years_of_a_bed(&garden, 5);
+  time_years_of_a_bed(&garden, 140);
+  clock_t old = time_years_of_a_bed(&garden, 5);
+  EXPECT(tulips_Garden_records(&garden).size > 40000);
+  EXPECT(is_about_as_quick(old, young));
+  tulips_drop_Garden(&garden);
+}
+
 int main(void) {
   test_a_mistake_keeps_the_garden();
   test_no_number_stops_a_call();
@@ -232,5 +265,6 @@ int main(void) {
   test_large_field(2000, 0);
   test_large_field(2000, 12);
   test_a_line_of_five_centuries();
+  test_an_old_bed_is_as_quick_as_a_young_one();
   puts("The C tests passed.");
 }
