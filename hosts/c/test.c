@@ -254,6 +254,42 @@ static void test_an_old_bed_is_as_quick_as_a_young_one(void) {
   tulips_drop_Garden(&garden);
 }
 
+// Makes every call for each day of a year, about bulbs that are bought in that year. It leaves out
+// `blooms`, which searches all of the garden's records.
+static clock_t time_a_busy_year(tulips_Garden *garden) {
+  clock_t start = clock();
+  tulips_Area corner = {.min_x = 0, .min_y = 0, .max_x = 0, .max_y = 100};
+  int64_t first = tulips_Garden_records(garden).size;
+  for (int day = 0; day < 365; day++) {
+    plant_in_bed(garden, tulips_Garden_buy(garden, &favorite, 35000).ok, day % 10);
+    int64_t id = first + day / 2;
+    EXPECT(tulips_Garden_record(garden, id).kind == tulips_BulbOrProblem_ok);
+    tulips_Garden_cut_flower(garden, id);
+    tulips_Garden_cut_leaves(garden, id, 1);
+    tulips_RelativeList tree = tulips_Garden_family_tree(garden, id).ok;
+    tulips_drop_RelativeList(&tree);
+    tulips_Harvest harvest = tulips_Garden_lift(garden, &corner).ok;
+    tulips_drop_Harvest(&harvest);
+    pass_days(garden, 1);
+  }
+  return clock() - start;
+}
+
+// Returns a garden in October, whose bulbs all died in the shed in June.
+static tulips_Garden garden_of_the_dead(int bulbs) {
+  tulips_Garden garden = new_garden(2027, 5, 31);
+  for (int i = 0; i < bulbs; i++) tulips_Garden_buy(&garden, &favorite, 35000);
+  pass_days(&garden, 137);
+  return garden;
+}
+
+static void test_the_dead_slow_no_call(void) {
+  tulips_Garden young = garden_of_the_dead(0), old = garden_of_the_dead(200000);
+  EXPECT(is_about_as_quick(time_a_busy_year(&old), time_a_busy_year(&young)));
+  tulips_drop_Garden(&young);
+  tulips_drop_Garden(&old);
+}
+
 int main(void) {
   test_a_mistake_keeps_the_garden();
   test_no_number_stops_a_call();
@@ -265,6 +301,7 @@ int main(void) {
   test_large_field(2000, 0);
   test_large_field(2000, 12);
   test_a_line_of_five_centuries();
+  test_the_dead_slow_no_call();
   test_an_old_bed_is_as_quick_as_a_young_one();
   puts("The C tests passed.");
 }
