@@ -90,6 +90,7 @@ pub fn Bulb.daughter(self, id: BulbId, weight: Milligrams) -> Bulb {
 }
 
 pub fn Bulb.is_dormant(self) -> Bool { @stage is :resting | :waiting }
+pub fn Bulb.is_alive(self) -> Bool { @is_dormant() or @stage is :in_leaf }
 pub fn Bulb.is_in_shed(self) -> Bool { @is_dormant() and @spot is none }
 pub fn Bulb.lies_in(self, area: Area) -> Bool { @spot is some(spot) and area.contains(spot) }
 pub fn Bulb.is_large_enough(self) -> Bool { @weight >= @variety.flowering_weight }

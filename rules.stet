@@ -157,6 +157,10 @@ pub spec fn is_sound_change(before: Bulb, after: Bulb) -> Bool {
 
 pub spec fn is_alive(bulb: Bulb) -> Bool { bulb.stage is :resting | :waiting | :in_leaf }
 
+pub spec fn has_none_alive_before(bulbs: [Bulb], end: BulbId) -> Bool {
+  0 <= end <= bulbs.size and every id in 0..end { not is_alive(bulbs[id]) }
+}
+
 pub spec fn is_in(bulb: Bulb, area: Area) -> Bool {
   bulb.spot is some(spot)
     and area.min_x <= spot.x <= area.max_x

@@ -19,7 +19,13 @@ import ./weather { Weather }
 // an export leaves one out.
 
 // Every bulb that the gardener has ever had, in the ground or in the shed.
-pub type Garden { today: Date, bulbs: List<Bulb> = [] }
+pub type Garden {
+  today: Date,
+  bulbs: List<Bulb> = [],
+  // Daily work starts here, so that it doesn't grow with the years. No bulb lives for two of them.
+  first_living: Size = 0,
+}
+  claim rules.has_none_alive_before(@bulbs, @first_living)
   // **Flowering.**
   claim every bulb in @bulbs { rules.flowers_by_the_rule(bulb) }
   // **Mothers.**
@@ -200,7 +206,7 @@ fn Garden.end_growth_in(edit self, area: Area) {
   claim rules.has_ended_growth(old @bulbs, @bulbs, area, old @bulbs.size)
 
   spec before = @bulbs
-  for id in 0..@bulbs.size {
+  for id in @first_living..@bulbs.size {
     // The claim holds of the bulbs so far.
     invariant rules.has_ended_growth(before, @bulbs, area, id)
 
@@ -215,9 +221,10 @@ fn Garden.dig_up(edit self, area: Area) -> Harvest {
 
   spec before = @bulbs
   var harvest = Harvest { display: [], growing_on: [] }
-  for id, edit bulb in @bulbs {
+  for id in @first_living..@bulbs.size {
     invariant rules.has_dug_up(before, @bulbs, area, id)
 
+    edit bulb = @bulbs[id]
     if not (bulb.is_dormant() and bulb.lies_in(area)) { continue }
     bulb.spot = none
     if bulb.is_large_enough() { harvest.display.push(id) } else { harvest.growing_on.push(id) }
@@ -279,17 +286,22 @@ export fn Garden.pass_day(edit self, weather: Weather) fails Problem {
 
   if not weather.is_valid() { fail :bad_weather }
   tomorrow = @today.plus_days(1) else fail :calendar_ended
-  canopy = canopy_of(@bulbs)
-  for edit bulb in @bulbs { bulb.pass_day(@today, weather, canopy) }
+  canopy = canopy_of(@bulbs, @first_living)
+  for id in @first_living..@bulbs.size { @bulbs[id].pass_day(@today, weather, canopy) }
   @end_ripe_growth()
+  @skip_the_dead()
   @today = tomorrow
+}
+
+fn Garden.skip_the_dead(edit self) {
+  while @first_living < @bulbs.size and not @bulbs[@first_living].is_alive() { @first_living += 1 }
 }
 
 fn Garden.end_ripe_growth(edit self) {
   claim day_rules.has_ended_ripe_growth(old @bulbs, @bulbs, @today, old @bulbs.size)
 
   spec before = @bulbs
-  for id in 0..@bulbs.size {
+  for id in @first_living..@bulbs.size {
     // The claim holds of the bulbs so far.
     invariant day_rules.has_ended_ripe_growth(before, @bulbs, @today, id)
 
@@ -297,13 +309,15 @@ fn Garden.end_ripe_growth(edit self) {
   }
 }
 
-fn canopy_of(bulbs: [Bulb]) -> Canopy {
+fn canopy_of(bulbs: [Bulb], first_living: BulbId) -> Canopy {
+  proved require rules.has_none_alive_before(bulbs, first_living)
   claim every spot: Spot {
     result.shade_over(spot) == food_rules.shade_over(bulbs, spot)
   }
 
+  proof food_rules.the_dead_cast_no_shade(bulbs[..first_living])
   var canopy = Canopy.new()
-  for id, bulb in bulbs {
+  for id in first_living..bulbs.size {
     invariant every spot: Spot {
       canopy.leaves_at(spot) == food_rules.leaves_at(bulbs[..id], spot.x, spot.y)
     }
@@ -313,6 +327,7 @@ fn canopy_of(bulbs: [Bulb]) -> Canopy {
     }
 
     proof food_rules.shade_of_one_more(bulbs, id)
+    bulb = bulbs[id]
     if bulb.stage is :in_leaf { canopy.add(bulb.planted_spot(), bulb.leaf_area) }
   }
 

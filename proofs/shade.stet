@@ -2,6 +2,17 @@
 
 part of food_rules
 
+pub proof fn the_dead_cast_no_shade(bulbs: [Bulb]) {
+  require every bulb in bulbs { bulb.stage is not :in_leaf }
+  decreases bulbs.size
+  claim every spot: Spot { shade_over(bulbs, spot) == 0 }
+
+  if not bulbs.is_empty() {
+    the_dead_cast_no_shade(bulbs[..bulbs.size - 1])
+    shade_of_one_more(bulbs, bulbs.size - 1)
+  }
+}
+
 // One more plant changes the shade that's cast from its own point, and from no other.
 pub proof fn shade_of_one_more(bulbs: [Bulb], id: Int) {
   require 0 <= id < bulbs.size
