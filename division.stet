@@ -1,5 +1,6 @@
 // How a mother's food is shared among her daughters.
 
+import ./rules
 import ./variety { Milligrams }
 
 // Any less food than this makes no bulb at all.
@@ -16,11 +17,23 @@ pub fn divide(food: Milligrams, max_offsets: Int, depth: Int) -> List<Milligrams
     result.size == if food < 300 { 0 } else { 1 + min(max_offsets, food / (6000 + 400 * depth)) }
   }
 
+  claim every place, weight in result { weight == rules.share_of(food, result.size, place) }
+  claim if max_offsets <= 5 {
+    every weight in result { 300 <= weight <= result[0] }
+  }
+
   if food < min_daughter_weight { return [] }
 
   // Each offset takes a fifth of what the replacement would have had.
   var weights: List<Milligrams> = [food]
-  for _ in 0..min(max_offsets, food / food_per_offset(depth)) {
+  for made in 0..min(max_offsets, food / food_per_offset(depth)) {
+    invariant weights.size == made + 1 and weights[0] == rules.left_after(food, made)
+    invariant every place in 1..weights.size {
+      weights[place] == rules.left_after(food, place - 1) / 5
+    }
+
+    invariant every place in 1..weights.size { weights[place] <= food / 5 }
+
     offset = weights[0] / 5
     weights[0] -= offset
     weights.push(offset)

@@ -75,7 +75,7 @@ pub spec fn has_sound_stores(bulb: Bulb) -> Bool {
     and bulb.earnings >= 0
     and bulb.leaf_area >= 0
     and (bulb.spot?.depth else 1) >= 1
-    and bulb.variety.max_offsets >= 0
+    and 0 <= bulb.variety.max_offsets <= 5
     and bulb.variety.warmth_to_bloom >= 1
     and (bulb.stage is :spent or bulb.daughter_count == 0)
 }
@@ -106,6 +106,38 @@ spec fn daughters_due(mother: Bulb) -> Int {
   spot = mother.spot else return 0
   if food < 300 or spot.depth < 1 { return 0 }
   1 + min(mother.variety.max_offsets, food / (6000 + 400 * spot.depth))
+}
+
+// A daughter weighs her share of her mother's food.
+pub spec fn has_her_share(bulbs: [Bulb], id: BulbId) -> Bool {
+  mother_id = bulbs[id].mother else return true
+  mother = bulbs.get(mother_id) else return false
+  bulbs[id].weight == share_of(
+    mother.reserves + mother.earnings,
+    mother.daughter_count,
+    id - mother.first_daughter,
+  )
+}
+
+// Each offset takes a fifth of what's left, and the replacement, in place 0, gets the rest.
+pub spec fn share_of(food: Int, daughters: Int, place: Int) -> Int {
+  if place == 0 { left_after(food, daughters - 1) } else { left_after(food, place - 1) / 5 }
+}
+
+pub spec fn left_after(food: Int, offsets: Int) -> Int {
+  decreases max(offsets, 0)
+
+  if offsets <= 0 { return food }
+  left = left_after(food, offsets - 1)
+  left - left / 5
+}
+
+// No daughter is too light to be a bulb, and no offset outweighs the replacement.
+pub spec fn has_a_fair_weight(bulbs: [Bulb], id: BulbId) -> Bool {
+  mother_id = bulbs[id].mother else return true
+  mother = bulbs.get(mother_id) else return false
+  replacement = bulbs.get(mother.first_daughter) else return false
+  300 <= bulbs[id].weight <= replacement.weight
 }
 
 // Its leaves have died down, which costs it none of its food.

@@ -34,6 +34,8 @@ pub type Garden {
   claim every bulb in @bulbs { rules.has_sound_stores(bulb) }
   claim every id in 0..@bulbs.size { rules.feeds_her_daughters(@bulbs, id) }
   claim every id in 0..@bulbs.size { rules.passes_on_her_food(@bulbs, id) }
+  claim every id in 0..@bulbs.size { rules.has_her_share(@bulbs, id) }
+  claim every id in 0..@bulbs.size { rules.has_a_fair_weight(@bulbs, id) }
 
 pub data Bloom { bulb: BulbId, date: Date }
 
