@@ -59,10 +59,18 @@ export fn Garden.new(year: Int, month: Int, day: Int) -> Garden fails Problem {
 }
 
 // Returns the day whose weather the garden is waiting for.
-export fn Garden.date(self) -> Date { @today }
+export fn Garden.date(self) -> Date {
+  claim result == @today
+
+  @today
+}
 
 // Lends the record of every bulb, indexed by its number, until the garden is next changed.
-export fn Garden.records(self) -> [Bulb] { @bulbs }
+export fn Garden.records(self) -> [Bulb] {
+  claim result == @bulbs
+
+  @bulbs
+}
 
 // Returns a copy of one bulb's record.
 export fn Garden.record(self, id: BulbId) -> Bulb fails Problem {
