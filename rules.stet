@@ -80,6 +80,11 @@ pub spec fn has_sound_stores(bulb: Bulb) -> Bool {
     and (bulb.stage is :spent or bulb.daughter_count == 0)
 }
 
+// No plant grows in the shed.
+pub spec fn is_planted_if_in_leaf(bulb: Bulb) -> Bool {
+  bulb.stage is not :in_leaf or bulb.spot is not none
+}
+
 // A bulb's daughters weigh no more than it had left and earned.
 pub spec fn feeds_her_daughters(bulbs: [Bulb], id: BulbId) -> Bool {
   mother = bulbs[id]

@@ -26,6 +26,7 @@ pub type Garden {
   first_living: Size = 0,
 }
   claim rules.has_none_alive_before(@bulbs, @first_living)
+  claim every bulb in @bulbs { rules.is_planted_if_in_leaf(bulb) }
   // **Flowering.**
   claim every bulb in @bulbs { rules.flowers_by_the_rule(bulb) }
   // **Mothers.**

@@ -222,6 +222,27 @@ static void test_a_line_of_five_centuries(void) {
   tulips_drop_Garden(&garden);
 }
 
+// Only a plant's own shade keeps a line's weights from overflowing. It limits a day to 3,900 mg, and so
+// a spring to 714 g. A mother keeps at most half of her own weight, so no bulb can reach twice that.
+static void test_the_best_fed_line_stops_growing(void) {
+  tulips_Garden garden = new_garden(2027, 10, 15);
+  tulips_Variety giant = {.flowering_weight = tulips_max_bought_weight, .cold_days = 365, .warmth_to_bloom = 1000};
+  tulips_Spot spot = {.x = 0, .y = 0, .depth = 1};
+  EXPECT(tulips_Garden_buy(&garden, &giant, tulips_max_bought_weight).kind == tulips_IntOrProblem_ok);
+  EXPECT(tulips_Garden_plant(&garden, 0, &spot).kind == tulips_NothingOrProblem_ok);
+  for (int day = 0; day < 200 * 365; day++) {
+    tulips_Date today = tulips_Garden_date(&garden);
+    int64_t outdoors = today.month == 2 && today.day <= 4 ? 600 : 1;
+    tulips_Weather weather = {.outdoors = outdoors, .shed = 170, .sunshine = 1440};
+    EXPECT(tulips_Garden_pass_day(&garden, &weather).kind == tulips_NothingOrProblem_ok);
+  }
+
+  tulips_BulbSlice bulbs = tulips_Garden_records(&garden);
+  EXPECT(bulbs.size == 201);
+  for (size_t id = 0; id < bulbs.size; id++) EXPECT(900000 < bulbs.data[id].weight && bulbs.data[id].weight < 1428000);
+  tulips_drop_Garden(&garden);
+}
+
 // These compare processor time, and allow for a busy machine and a coarse clock.
 static bool is_about_as_quick(clock_t time, clock_t usual) { return time <= 4 * usual + CLOCKS_PER_SEC / 50; }
 
@@ -301,6 +322,7 @@ int main(void) {
   test_large_field(2000, 0);
   test_large_field(2000, 12);
   test_a_line_of_five_centuries();
+  test_the_best_fed_line_stops_growing();
   test_the_dead_slow_no_call();
   test_an_old_bed_is_as_quick_as_a_young_one();
   puts("The C tests passed.");
