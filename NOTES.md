@@ -9,6 +9,15 @@
   shoot comes up. They needn't be in a row, and days in a cold shed count.
 - **Whose growth figures?** The spec gives none. These were chosen so that a 35 g bulb in a Dutch
   year flowers in April and leaves a bulb of its own size and two offsets. They aren't measured.
+- **May better care cost a flower?** It can, since a little more food can add an offset, which takes
+  a fifth from the replacement. Plant five 17.5 g bulbs in one hole, 10 cm deep, of a variety that
+  flowers at 15 g. One that's left alone leaves a 15.0 g replacement, and one that's deadheaded
+  leaves 13.8 g, which won't flower. The alternative is to make no offset that would take the
+  replacement below its flowering weight.
+- **Should a bulb that missed its spring die?** It does, on 1 June. So one that's bought on 31 May
+  for the autumn is dead in two days, while one that's bought on 1 June lives. An unsprouted bulb
+  that's lifted on the morning of 1 June is put in a pile, even for display, and dies that day. The
+  alternative is to let such bulbs rest until September.
 
 ## Rules that must always hold
 1. A bulb flowers only if it was large enough and got the cold that its variety needs.
@@ -20,7 +29,7 @@
    One that's spent or dead never changes again.
 6. An action that's refused changes nothing, and a valid one is never refused.
 7. A plant earns just what its leaves produce, and never loses it. Her daughters get all of her food,
-   unless it's too little to make a bulb.
+   unless it's too little to make a bulb. None is under 300 mg or heavier than the replacement.
 8. A bloom date is the day that the flower opened, and a year's list has each of its flowers once.
 9. A family tree has its root and each descendant once, and no other bulb.
 10. Buying, planting or cutting one bulb changes no other.

@@ -57,6 +57,8 @@ pub data Bulb {
   // Where it's planted or where it died, or none for the shed.
   spot: Spot? = none,
   stage: Stage,
+  // This, like its leaves and food, stays as it last was once it's spent. So only draw a plant
+  // whose stage is `in_leaf`.
   flower: Flower = :undecided,
   // The day that its flower opened.
   bloom: Date? = none,

@@ -40,9 +40,10 @@ pub type Garden {
 
 pub data Bloom { bulb: BulbId, date: Date }
 
-// The bulbs from one lifting, with each pile in order of number.
+// The bulbs from one lifting, with each pile in order of number. They're sorted by weight alone.
+// One whose stage is `waiting` has to sprout before the coming 1 June, or it dies that day.
 pub data Harvest {
-  // Large enough to flower next spring, if they get their cold.
+  // Large enough to flower when they sprout, if they get their cold.
   display: List<BulbId>,
   // These need at least another year of leaves.
   growing_on: List<BulbId>,
