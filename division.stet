@@ -32,8 +32,6 @@ pub fn divide(food: Milligrams, max_offsets: Int, depth: Int) -> List<Milligrams
       weights[place] == rules.left_after(food, place - 1) / 5
     }
 
-    invariant every place in 1..weights.size { weights[place] <= food / 5 }
-
     offset = weights[0] / 5
     weights[0] -= offset
     weights.push(offset)

@@ -334,6 +334,7 @@ fn canopy_of(bulbs: [Bulb], first_living: BulbId) -> Canopy {
       canopy.leaves_at(spot) == food_rules.leaves_at(bulbs[..id], spot.x, spot.y)
     }
 
+    // The claim holds of the bulbs so far.
     invariant every spot: Spot {
       canopy.shade_over(spot) == food_rules.shade_over(bulbs[..id], spot)
     }
