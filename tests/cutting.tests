@@ -1,5 +1,7 @@
 import ../tulips { Garden }
-import ./helpers { buy_and_plant, daughter_weights, october_garden, pass_until, spot_at }
+import ./helpers {
+  buy_and_plant, date, daughter_weights, october_garden, pass_season, pass_until, spot_at,
+}
 
 // Bulb 0 has been in flower for three days.
 fn garden_in_flower() -> Garden {
@@ -30,6 +32,23 @@ test "deadheading feeds the daughters, and every leaf that's cut costs them" {
 
   // With no leaves, it earns nothing more.
   expect food == garden.record(0).reserves + garden.record(0).earnings
+}
+
+test "deadheading in a crowded hole doesn't cost next spring's flower" {
+  var garden = october_garden()
+  for _ in 0..4 {
+    _ = buy_and_plant(edit garden, 20_000, spot_at(0, depth: 10))
+  }
+
+  pass_season(edit garden, to_day: 173)
+  expect garden.date() == date(2028, 4, 5)
+
+  var deadheaded = copy garden
+  deadheaded.cut_flower(0)
+  pass_season(edit garden, from_day: 173)
+  pass_season(edit deadheaded, from_day: 173)
+  expect daughter_weights(garden, 0) == [15_096, 3773]
+  expect daughter_weights(deadheaded, 0) == [17_782, 4445]
 }
 
 test "a flower that's cut keeps its date, and a bud that's cut never gets one" {

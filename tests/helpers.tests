@@ -53,3 +53,13 @@ pub fn pass_until(edit garden: Garden, year: Int, month: Int, day: Int) {
 pub fn daughter_weights(garden: Garden, id: BulbId) -> List<Int> {
   garden.records().filter(bulb => bulb.mother == id).map(bulb => bulb.weight)
 }
+
+// Like day_at, with six hours of sun.
+pub fn sunny_day_at(outdoors: Int) -> Weather { Weather { ..day_at(outdoors), sunshine: 360 } }
+
+// Passes some or all of a season, which is the 260 days from 15 October.
+pub fn pass_season(edit garden: Garden, from_day: Int = 0, to_day: Int = 260) {
+  for day in from_day..to_day {
+    garden.pass_day(sunny_day_at(if day < 140 { 50 } else { 130 }))
+  }
+}

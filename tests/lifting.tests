@@ -33,6 +33,18 @@ test "lifting a plant that's still green gives smaller daughters" {
   expect garden.blooms(2028).map(bloom => bloom.bulb) == [late]
 }
 
+test "a plant that's lifted green is for display from the day that it has the flowering weight" {
+  var garden = october_garden()
+  id = buy_and_plant(edit garden)
+  pass_until(edit garden, 2028, 3, 11)
+  while garden.record(id).stage is :in_leaf {
+    food = garden.record(id).reserves + garden.record(id).earnings
+    var lifted = copy garden
+    expect lifted.lift(row_from(0, 0)).display.has(1) == (food >= 15_000)
+    garden.pass_day(day_at(100))
+  }
+}
+
 test "a plant that's lifted as it comes up leaves a daughter if it has 300 mg" {
   // The shoot takes 400 mg, and the leaves half of the rest.
   (weight, daughters) = each((998, 0), (999, 1))
