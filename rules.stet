@@ -145,6 +145,24 @@ pub spec fn has_a_fair_weight(bulbs: [Bulb], id: BulbId) -> Bool {
   300 <= bulbs[id].weight <= replacement.weight
 }
 
+// Both are spent, and they're of one variety and lay equally deep, but the second had at least as
+// much food.
+pub spec fn is_fed_no_better(mother: Bulb, other: Bulb) -> Bool {
+  mother.stage is :spent
+    and other.stage is :spent
+    and mother.variety == other.variety
+    and mother.spot?.depth == other.spot?.depth
+    and mother.reserves + mother.earnings <= other.reserves + other.earnings
+}
+
+// How many of a bulb's daughters are large enough to flower.
+pub spec fn large_daughters(bulbs: [Bulb], id: BulbId) -> Int {
+  mother = bulbs[id]
+  bulbs[mother.first_daughter..mother.first_daughter + mother.daughter_count].count(
+    bulb => bulb.weight >= bulb.variety.flowering_weight
+  )
+}
+
 // Its leaves have died down, which costs it none of its food.
 pub spec fn has_died_down(before: Bulb, after: Bulb) -> Bool {
   after == Bulb {

@@ -38,6 +38,19 @@ pub type Garden {
   claim every id in 0..@bulbs.size { rules.has_her_share(@bulbs, id) }
   claim every id in 0..@bulbs.size { rules.has_a_fair_weight(@bulbs, id) }
 
+// **Better care.** More food never gives a mother fewer daughters that are large enough to flower.
+// This compares any two mothers in any two gardens, whether they died down or were lifted in leaf.
+pub proof fn more_food_costs_no_flower(
+  poor: Garden,
+  poor_id: BulbId,
+  rich: Garden,
+  rich_id: BulbId,
+) {
+  require 0 <= poor_id < poor.bulbs.size, 0 <= rich_id < rich.bulbs.size
+  require rules.is_fed_no_better(poor.bulbs[poor_id], rich.bulbs[rich_id])
+  claim rules.large_daughters(poor.bulbs, poor_id) <= rules.large_daughters(rich.bulbs, rich_id)
+}
+
 pub data Bloom { bulb: BulbId, date: Date }
 
 // The bulbs from one lifting, with each pile in order of number. They're sorted by weight alone.
