@@ -9,11 +9,6 @@
   shoot comes up. They needn't be in a row, and days in a cold shed count.
 - **Whose growth figures?** The spec gives none. These were chosen so that a 35 g bulb in a Dutch
   year flowers in April and leaves a bulb of its own size and two offsets. They aren't measured.
-- **May better care cost a flower?** It can, since a little more food can add an offset, which takes
-  a fifth from the replacement. Plant five 17.5 g bulbs in one hole, 10 cm deep, of a variety that
-  flowers at 15 g. One that's left alone leaves a 15.0 g replacement, and one that's deadheaded
-  leaves 13.8 g, which won't flower. The alternative is to make no offset that would take the
-  replacement below its flowering weight.
 - **Should a bulb that missed its spring die?** It does, on 1 June. So one that's bought on 31 May
   for the autumn is dead in two days, while one that's bought on 1 June lives. An unsprouted bulb
   that's lifted on the morning of 1 June is put in a pile, even for display, and dies that day. The
@@ -33,6 +28,8 @@
 8. A bloom date is the day that the flower opened, and a year's list has each of its flowers once.
 9. A family tree has its root and each descendant once, and no other bulb.
 10. Buying, planting or cutting one bulb changes no other.
+11. For the same variety and depth, more food never gives a mother fewer daughters that are large
+    enough to flower.
 
 ## Other rules
 - A bulb rests from when it's formed until 1 September. One that's bought from September to May is
@@ -55,10 +52,12 @@
 - A flowering plant has four equal leaves, and any other has one. Cut leaves don't grow back, and
   don't stop that spring's flower.
 - A mother makes one offset for each 6 g + 0.4 g per cm of depth of her food, up to her variety's
-  limit. Each takes a fifth of what's left, and the replacement gets the rest. Under 300 mg of food
-  makes no daughter.
-- Lifting a plant in leaf ends its growth, and divides the food that it has so far. A dormant bulb
-  that's lifted keeps its cold and warmth.
+  limit. Each in turn takes a fifth of what's left, rounded down, and the replacement gets the rest.
+  Under 300 mg of food makes no daughter.
+- A mother whose food is at least her variety's flowering weight stops before the first offset that
+  would take her replacement below that weight. Leaving exactly that weight is allowed.
+- Lifting a plant in leaf ends its growth, and divides the food that it has so far in the same way.
+  A dormant bulb that's lifted keeps its cold and warmth.
 - Inputs are refused outside these ranges, to catch wrong units: a bought or flowering weight of 1 mg
   to 1 kg, a depth of 1 to 100 cm, a position within 100 km, -90 to 60 °C, 0 to 1,440 minutes of sun,
   0 to 365 cold days, 1 to 1,000 degree-days to bloom, and 0 to 5 offsets. A garden begins on a

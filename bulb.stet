@@ -207,5 +207,5 @@ pub fn Bulb.is_ripe(self, today: Date) -> Bool {
 
 // Returns the weights of the daughters that it would leave if its leaves died down now.
 pub fn Bulb.daughter_weights(self) -> List<Milligrams> {
-  division.divide(@reserves + @earnings, @variety.max_offsets, @planted_spot().depth)
+  division.divide(@reserves + @earnings, @variety, @planted_spot().depth)
 }

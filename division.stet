@@ -1,24 +1,22 @@
 // How a mother's food is shared among her daughters.
 
 import ./rules
-import ./variety { Milligrams }
+import ./variety { Milligrams, Variety }
 
 // Any less food than this makes no bulb at all.
 const min_daughter_weight = 300
 
 // Returns the daughters' weights, beginning with the replacement, which is the heaviest.
-pub fn divide(food: Milligrams, max_offsets: Int, depth: Int) -> List<Milligrams> {
+pub fn divide(food: Milligrams, variety: Variety, depth: Int) -> List<Milligrams> {
   require depth >= 0
 
   // **Food.**
   claim result.sum() == if food < min_daughter_weight { 0 } else { food }
   claim every weight in result { weight >= 0 }
-  claim if max_offsets >= 0 {
-    result.size == if food < 300 { 0 } else { 1 + min(max_offsets, food / (6000 + 400 * depth)) }
-  }
+  claim if variety.max_offsets >= 0 { rules.are_daughters_due(result.size, food, variety, depth) }
 
   claim every place, weight in result { weight == rules.share_of(food, result.size, place) }
-  claim if max_offsets <= 5 {
+  claim if variety.max_offsets <= 5 {
     every weight in result { 300 <= weight <= result[0] }
   }
 
@@ -26,13 +24,18 @@ pub fn divide(food: Milligrams, max_offsets: Int, depth: Int) -> List<Milligrams
 
   // Each offset takes a fifth of what the replacement would have had.
   var weights: List<Milligrams> = [food]
-  for made in 0..min(max_offsets, food / food_per_offset(depth)) {
+  for made in 0..min(variety.max_offsets, food / food_per_offset(depth)) {
     invariant weights.size == made + 1 and weights[0] == rules.left_after(food, made)
     invariant every place in 1..weights.size {
       weights[place] == rules.left_after(food, place - 1) / 5
     }
 
+    invariant food < variety.flowering_weight or weights[0] >= variety.flowering_weight
+
     offset = weights[0] / 5
+
+    // A replacement that's large enough to flower stays so.
+    if weights[0] - offset < variety.flowering_weight <= food { break }
     weights[0] -= offset
     weights.push(offset)
   }

@@ -1,9 +1,12 @@
 // The terms that the Garden's claims are stated in. They read the same records that C gets, and
 // call none of the code that they judge.
 
+part proofs/division
+
 import ./bulb { Bulb, BulbId }
 import ./spot { Area }
 import ./tulips { Harvest }
+import ./variety { Variety }
 import ./weather { Weather }
 
 // A bulb has a flower only if it was large enough and had its cold, and every such bulb that has
@@ -100,17 +103,23 @@ pub spec fn passes_on_her_food(bulbs: [Bulb], id: BulbId) -> Bool {
   end = mother.first_daughter + mother.daughter_count
   0 <= mother.first_daughter <= end <= bulbs.size
     and if mother.stage is :spent {
-      mother.daughter_count == daughters_due(mother)
+      mother.spot is some(spot)
+        and are_daughters_due(mother.daughter_count, food, mother.variety, spot.depth)
         and total_weight(bulbs[mother.first_daughter..end]) == if food < 300 { 0 } else { food }
     }
 }
 
-// A replacement, and as many offsets as her food, her depth and her variety allow.
-spec fn daughters_due(mother: Bulb) -> Int {
-  food = mother.reserves + mother.earnings
-  spot = mother.spot else return 0
-  if food < 300 or spot.depth < 1 { return 0 }
-  1 + min(mother.variety.max_offsets, food / (6000 + 400 * spot.depth))
+// A replacement, and as many offsets as her food, her depth and her variety allow. If her food is
+// at least the flowering weight, she stops before the first offset that would leave less than that.
+pub spec fn are_daughters_due(daughters: Int, food: Int, variety: Variety, depth: Int) -> Bool {
+  if food < 300 { return daughters == 0 }
+  if depth < 0 { return false }
+  offsets = daughters - 1
+  allowed = min(variety.max_offsets, food / (6000 + 400 * depth))
+  if food < variety.flowering_weight { return offsets == allowed }
+  0 <= offsets <= allowed
+    and left_after(food, offsets) >= variety.flowering_weight
+    and (offsets == allowed or left_after(food, offsets + 1) < variety.flowering_weight)
 }
 
 // A daughter weighs her share of her mother's food.
@@ -157,11 +166,14 @@ pub spec fn is_fed_no_better(mother: Bulb, other: Bulb) -> Bool {
 
 // How many of a bulb's daughters are large enough to flower.
 pub spec fn large_daughters(bulbs: [Bulb], id: BulbId) -> Int {
-  mother = bulbs[id]
-  bulbs[mother.first_daughter..mother.first_daughter + mother.daughter_count].count(
-    bulb => bulb.weight >= bulb.variety.flowering_weight
-  )
+  daughters_of(bulbs, id).count(bulb => is_large_enough(bulb))
 }
+
+spec fn daughters_of(bulbs: [Bulb], id: BulbId) -> [Bulb] {
+  bulbs[bulbs[id].first_daughter..bulbs[id].first_daughter + bulbs[id].daughter_count]
+}
+
+spec fn is_large_enough(bulb: Bulb) -> Bool { bulb.weight >= bulb.variety.flowering_weight }
 
 // Its leaves have died down, which costs it none of its food.
 pub spec fn has_died_down(before: Bulb, after: Bulb) -> Bool {

@@ -38,8 +38,8 @@ pub type Garden {
   claim every id in 0..@bulbs.size { rules.has_her_share(@bulbs, id) }
   claim every id in 0..@bulbs.size { rules.has_a_fair_weight(@bulbs, id) }
 
-// **Better care.** More food never gives a mother fewer daughters that are large enough to flower.
-// This compares any two mothers in any two gardens, whether they died down or were lifted in leaf.
+// **More food** never gives a mother fewer daughters that are large enough to flower. This compares
+// any two mothers in any two gardens, whether they died down or were lifted in leaf.
 pub proof fn more_food_costs_no_flower(
   poor: Garden,
   poor_id: BulbId,
@@ -49,6 +49,8 @@ pub proof fn more_food_costs_no_flower(
   require 0 <= poor_id < poor.bulbs.size, 0 <= rich_id < rich.bulbs.size
   require rules.is_fed_no_better(poor.bulbs[poor_id], rich.bulbs[rich_id])
   claim rules.large_daughters(poor.bulbs, poor_id) <= rules.large_daughters(rich.bulbs, rich_id)
+
+  rules.compare_daughters(poor.bulbs, poor_id, rich.bulbs, rich_id)
 }
 
 pub data Bloom { bulb: BulbId, date: Date }

@@ -1,8 +1,8 @@
 Flowers from five bulbs       2028  2029  2030  2031  2032  2033  2034
-Leave them alone                 5     5    10     5     5     0     0
-Lift, but cut for the vase       5     5    15    29    60    99   122
-Lift, but plant 4 cm apart       5     5     5     6     8     7    17
-Lift, deadhead, give room        5     7    19    46   100   150   150
+Leave them alone                 5     5    14    15    15    15     4
+Lift, but cut for the vase       5     5    15    39    75   119   139
+Lift, but plant 4 cm apart       5     5     5     8    10    17    18
+Lift, deadhead, give room        5     7    19    50   105   150   150
 
 The last bed in 2034, with a Y for each flower:
  Y Y Y Y Y Y Y Y Y Y Y Y Y Y Y Y Y Y Y Y Y Y Y Y Y Y Y Y Y Y
@@ -11,7 +11,7 @@ The last bed in 2034, with a Y for each flower:
  Y Y Y Y Y Y Y Y Y Y Y Y Y Y Y Y Y Y Y Y Y Y Y Y Y Y Y Y Y Y
  Y Y Y Y Y Y Y Y Y Y Y Y Y Y Y Y Y Y Y Y Y Y Y Y Y Y Y Y Y Y
 
-The first 3 generations of bulb 0's family, which has had 588 members:
+The first 3 generations of bulb 0's family, which has had 605 members:
  #0, 31.0 g, flowered on 2028-04-22
     #5, 44.4 g, flowered on 2029-04-13
        #20, 47.7 g, flowered on 2030-05-03

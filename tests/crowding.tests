@@ -17,7 +17,7 @@ test "a clump that's never lifted crowds itself until it stops flowering" {
   var garden = october_garden()
   _ = buy_and_plant(edit garden)
   pass_until(edit garden, 2037, 7, 1)
-  expect List.filled_by(10, i => garden.blooms(2028 + i).size) == [1, 1, 2, 1, 1, 0, 0, 0, 0, 0]
+  expect List.filled_by(10, i => garden.blooms(2028 + i).size) == [1, 1, 3, 3, 3, 1, 0, 0, 0, 0]
 
   living = garden.records().filter(bulb => bulb.stage is :resting)
   expect living.size >= 10 and living.all(bulb => bulb.weight < 15_000)

@@ -27,7 +27,7 @@ test "a tree begins with its root, and leaves out other families" {
 test "a tree has the daughters of a plant that was lifted green, and those that died" {
   var garden = october_garden()
   _ = buy_and_plant(edit garden)
-  pass_until(edit garden, 2028, 4, 1)
+  pass_until(edit garden, 2028, 4, 5)
   _ = garden.lift(row_from(0, 0))
   garden.plant(1, spot_at(0))
   pass_until(edit garden, 2029, 7, 1)

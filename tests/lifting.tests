@@ -27,7 +27,7 @@ test "lifting a plant that's still green gives smaller daughters" {
   early = buy_and_plant(edit garden)
   late = buy_and_plant(edit garden, 35_000, spot_at(50))
   pass_until(edit garden, 2028, 4, 1)
-  expect garden.lift(row_from(0, 0)) == Harvest { display: [], growing_on: [2, 3] }
+  expect garden.lift(row_from(0, 0)) == Harvest { display: [2], growing_on: [] }
   pass_until(edit garden, 2028, 7, 1)
   expect daughter_weights(garden, early).sum() * 3 < daughter_weights(garden, late).sum()
   expect garden.blooms(2028).map(bloom => bloom.bulb) == [late]
