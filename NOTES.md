@@ -1,6 +1,12 @@
 # Notes
 
 ## Open questions about the spec
+- **Must a deep clump stop flowering too?** The rule that spares a replacement was accepted so long
+  as a neglected clump still stops in the end. In Dutch weather, a clump of a variety that flowers at
+  15 g does stop if it's 17 cm deep or less. From about 18 cm it can flower again decades later, and
+  from 21 cm it keeps about three flowers a year for good. Without that rule it would stop down to
+  22 cm. Deep bulbs split too seldom to crowd themselves out, so stopping them would take different
+  growth figures, or a different rule of division. Both are kept as the owner gave them.
 - **Which hemisphere?** The gardener is Dutch, so the seasons follow the northern calendar. A
   southern garden would have to shift its dates by six months.
 - **When is a bulb "large enough"?** It's judged by its weight when it was formed or bought, since a

@@ -22,3 +22,20 @@ test "a clump that's never lifted crowds itself until it stops flowering" {
   living = garden.records().filter(bulb => bulb.stage is :resting)
   expect living.size >= 10 and living.all(bulb => bulb.weight < 15_000)
 }
+
+// Returns how many flowers a neglected bulb's clump has from its 11th spring to its 60th.
+fn late_flowers(depth: Int) -> Int {
+  var garden = october_garden()
+  _ = buy_and_plant(edit garden, 35_000, spot_at(0, depth))
+  pass_until(edit garden, 2087, 7, 1)
+  garden.records().count(bulb => bulb.bloom is some(date) and date.year >= 2038)
+}
+
+test "a neglected clump that's 17 cm deep or less doesn't flower again" {
+  expect late_flowers(each(1, 5, 10, 15, 17)) == 0
+}
+
+// NOTES.md asks the owner about this.
+test "a neglected clump that lies deeper goes on flowering" {
+  expect late_flowers(each(20, 22, 25)) > 0
+}
