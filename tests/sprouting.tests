@@ -1,7 +1,8 @@
-import ../tulips { Garden }
+import ../tulips { Garden, Harvest }
 import ../weather { Weather }
 import ./helpers {
   buy_and_plant, date, day_at, favorite, october_garden, pass_days, pass_until, row_from, spot_at,
+  sunny_day_at,
 }
 
 test "a day is cold at 9 degrees or below, wherever the bulb lies" {
@@ -77,11 +78,59 @@ test "a bulb that's planted in February only flowers if it was kept cold" {
 test "a bulb that's left in the shed all spring dies" {
   var garden = october_garden()
   id = garden.buy(favorite, 35_000)
-  pass_until(edit garden, 2028, 6, 1)
+  pass_until(edit garden, 2028, 5, 31)
   expect garden.record(id).stage == :waiting
-  pass_until(edit garden, 2028, 6, 2)
+  pass_until(edit garden, 2028, 6, 1)
   expect garden.record(id).stage == :missed_spring
   expect garden.plant(id, spot_at(0)) fails :not_in_shed
+}
+
+test "a bulb that's bought on 30 April and never planted is dead on the morning of 1 June" {
+  var garden = Garden.new(2028, 4, 30)
+  id = garden.buy(favorite, 35_000)
+  pass_days(edit garden, 31, sunny_day_at(150))
+  expect garden.date() == date(2028, 5, 31) and garden.record(id).stage == :waiting
+  garden.pass_day(sunny_day_at(150))
+  expect garden.record(id).stage == :missed_spring
+  expect garden.plant(id, spot_at(0)) fails :not_in_shed
+}
+
+// Bulb 0 was bought on 30 April and planted on the given day of May, and it's now 31 May.
+fn garden_planted_in_may(day: Int) -> Garden {
+  var garden = Garden.new(2028, 4, 30)
+  id = garden.buy(favorite, 35_000)
+  pass_days(edit garden, day, sunny_day_at(150))
+  garden.plant(id, spot_at(0))
+  pass_days(edit garden, 31 - day, sunny_day_at(150))
+  garden
+}
+
+test "a bulb that hasn't sprouted by 31 May is in no pile on 1 June" {
+  var garden = garden_planted_in_may(9)
+  garden.pass_day(sunny_day_at(150))
+  expect garden.date() == date(2028, 6, 1) and garden.record(0).stage == :missed_spring
+  expect garden.lift(row_from(0, 0)) == Harvest { display: [], growing_on: [] }
+}
+
+test "lifting on 31 May still sorts by weight alone" {
+  var garden = garden_planted_in_may(9)
+  expect garden.lift(row_from(0, 0)) == Harvest { display: [0], growing_on: [] }
+}
+
+test "a bulb that sprouts on 31 May lives" {
+  var garden = garden_planted_in_may(8)
+  expect garden.record(0).stage == :waiting
+  garden.pass_day(sunny_day_at(150))
+  expect garden.record(0).stage == :in_leaf
+}
+
+test "31 May counts as usual for a bulb that misses its spring" {
+  var garden = garden_planted_in_may(9)
+  before = garden.record(0)
+  garden.pass_day(day_at(50))
+  after = garden.record(0)
+  expect (after.cold_days, after.warmth) == (before.cold_days + 1, before.warmth + 50)
+  expect after.reserves == before.reserves - before.reserves / 1000
 }
 
 test "a dead bulb stays dead, through later springs and a lifting" {
