@@ -3,6 +3,7 @@
 
 part proofs/division
 
+import time { Date }
 import ./bulb { Bulb, BulbId }
 import ./spot { Area }
 import ./tulips { Harvest }
@@ -86,6 +87,11 @@ pub spec fn has_sound_stores(bulb: Bulb) -> Bool {
 // No plant grows in the shed.
 pub spec fn is_planted_if_in_leaf(bulb: Bulb) -> Bool {
   bulb.stage is not :in_leaf or bulb.spot is not none
+}
+
+// No bulb can sprout from 1 June to 31 August, so none is shown as waiting to.
+pub spec fn waits_only_in_season(bulb: Bulb, today: Date) -> Bool {
+  bulb.stage is not :waiting or not 6 <= today.month <= 8
 }
 
 // A bulb's daughters weigh no more than it had left and earned.

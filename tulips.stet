@@ -27,6 +27,8 @@ pub type Garden {
 }
   claim rules.has_none_alive_before(@bulbs, @first_living)
   claim every bulb in @bulbs { rules.is_planted_if_in_leaf(bulb) }
+  // **Summer.**
+  claim every bulb in @bulbs { rules.waits_only_in_season(bulb, @today) }
   // **Flowering.**
   claim every bulb in @bulbs { rules.flowers_by_the_rule(bulb) }
   // **Mothers.**
