@@ -15,10 +15,8 @@
   shoot comes up. They needn't be in a row, and days in a cold shed count.
 - **Whose growth figures?** The spec gives none. These were chosen so that a 35 g bulb in a Dutch
   year flowers in April and leaves a bulb of its own size and two offsets. They aren't measured.
-- **Should a bulb that missed its spring die?** It does, on 1 June. So one that's bought on 31 May
-  for the autumn is dead in two days, while one that's bought on 1 June lives. An unsprouted bulb
-  that's lifted on the morning of 1 June is put in a pile, even for display, and dies that day. The
-  alternative is to let such bulbs rest until September.
+- **Should a bulb that's bought in May be awake?** It is, so one that's bought on 31 May for the
+  autumn dies that day, while one that's bought on 1 June lives.
 
 ## Rules that must always hold
 1. A bulb flowers only if it was large enough and got the cold that its variety needs.
@@ -36,6 +34,7 @@
 10. Buying, planting or cutting one bulb changes no other.
 11. For the same variety and depth, more food never gives a mother fewer daughters that are large
     enough to flower.
+12. From 1 June to 31 August, no bulb is waiting to sprout.
 
 ## Other rules
 - A bulb rests from when it's formed until 1 September. One that's bought from September to May is
@@ -43,7 +42,8 @@
 - A dormant bulb burns a thousandth of its reserves each day, in the ground or in the shed.
 - A planted bulb sprouts after 100 degree-days above 0 °C, and 5 more for each cm of depth, counted
   from 1 February. It needs twice that while it's short of cold.
-- A bulb that hasn't sprouted by 1 June dies, even in the shed.
+- A bulb that's still waiting once the weather of 31 May has been passed dies, even in the shed. That
+  day counts for it as usual. From the morning of 1 June it's in no pile, and can't be planted.
 - The soil is taken to be as warm as the air. Frost, rain and disease harm nothing.
 - The shoot costs 40 mg for each cm of depth, and a bulb that can't pay dies. Half of the rest goes
   to leaves, and half of what remains to any flower. Amounts are rounded down.

@@ -10,7 +10,7 @@ import ./problem { Problem }
 import ./rules
 import ./spot { Area, Spot }
 import ./variety { Milligrams, Variety }
-import ./weather { Weather, is_cold, season_of }
+import ./weather { Weather, is_cold, is_last_day_of_spring, season_of }
 
 // Bulbs are numbered from 0, in the order that they were bought or formed.
 pub type BulbId = Int
@@ -23,7 +23,7 @@ pub type Stage =
   | in_leaf
   // Used up. Its leaves have died down, and its food has gone to its daughters, if it had enough.
   | spent
-  // Dead, because it hadn't sprouted by 1 June.
+  // Dead, because it hadn't sprouted by the end of 31 May.
   | missed_spring
   // Dead, because its reserves ran out before its shoot reached the light.
   | too_deep
@@ -127,7 +127,6 @@ pub fn Bulb.pass_day(edit self, today: Date, weather: Weather, canopy: Canopy) {
 fn Bulb.wait(edit self, today: Date, weather: Weather) {
   season = season_of(today)
   if @stage is :resting and season is :winter { @stage = :waiting }
-  if @stage is :waiting and season is :summer { @stage = :missed_spring }
 
   // A dormant bulb still breathes.
   if @is_dormant() { @reserves -= @reserves / 1000 }
@@ -136,6 +135,8 @@ fn Bulb.wait(edit self, today: Date, weather: Weather) {
     if is_cold(if @spot is none { weather.shed } else { weather.outdoors }) { @cold_days += 1 }
     if season is :spring and @spot is some(spot) { @push_shoot(spot.depth, weather) }
   }
+
+  if @stage is :waiting and is_last_day_of_spring(today) { @stage = :missed_spring }
 }
 
 fn Bulb.push_shoot(edit self, depth: Int, weather: Weather) {

@@ -24,8 +24,10 @@ spec fn stage_after(bulb: Bulb, today: Date, weather: Weather) -> Stage {
   match bulb.stage {
     :resting => if is_wintering(bulb, today) { :waiting } else { :resting }
     :waiting => {
-      if not is_wintering(bulb, today) { return :missed_spring }
-      if not is_due_to_sprout(bulb, today, weather) { return :waiting }
+      if not is_due_to_sprout(bulb, today, weather) {
+        return if (today.month, today.day) == (5, 31) { :missed_spring } else { :waiting }
+      }
+
       if left_after_shoot(bulb) > 0 { :in_leaf } else { :too_deep }
     }
     :in_leaf => {
@@ -36,10 +38,9 @@ spec fn stage_after(bulb: Bulb, today: Date, weather: Weather) -> Stage {
   }
 }
 
-// A bulb's winter begins when it wakes in September, and ends when it sprouts or on 1 June.
+// A bulb's winter begins when it wakes in September, and ends when it sprouts or after 31 May.
 spec fn is_wintering(bulb: Bulb, today: Date) -> Bool {
-  bulb.stage is :resting and not 2 <= today.month <= 8
-    or bulb.stage is :waiting and not 6 <= today.month <= 8
+  bulb.stage is :waiting or bulb.stage is :resting and not 2 <= today.month <= 8
 }
 
 spec fn cold_days_after(bulb: Bulb, today: Date, weather: Weather) -> Int {
@@ -93,6 +94,7 @@ spec fn spends_by_the_rule(before: Bulb, after: Bulb) -> Bool {
 
   (after.leaves, after.leaf_area) == (before.leaves, before.leaf_area) and match after.stage {
     :resting | :waiting => after.reserves == left_after_breathing(before)
+    :missed_spring if before.stage is :waiting => after.reserves == left_after_breathing(before)
     :too_deep if before.stage is :waiting => after.reserves == 0
     else => after.reserves == before.reserves
   }

@@ -58,7 +58,8 @@ pub proof fn more_food_costs_no_flower(
 pub data Bloom { bulb: BulbId, date: Date }
 
 // The bulbs from one lifting, with each pile in order of number. They're sorted by weight alone.
-// One whose stage is `waiting` has to sprout before the coming 1 June, or it dies that day.
+// One whose stage is `waiting` has to sprout by the coming 31 May, or it dies at the end of that
+// day.
 pub data Harvest {
   // Large enough to flower when they sprout, if they get their cold.
   display: List<BulbId>,

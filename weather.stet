@@ -34,3 +34,5 @@ pub fn season_of(date: Date) -> Season {
     else => :winter
   }
 }
+
+pub fn is_last_day_of_spring(date: Date) -> Bool { date.month == 5 and date.day == 31 }
