@@ -1,7 +1,9 @@
 import ../spot { Spot }
-import ../tulips { Garden }
+import ../tulips { Bloom, Garden }
 import ../variety { Variety }
-import ./helpers { date, favorite, october_garden, spot_at }
+import ./helpers {
+  buy_and_plant, date, favorite, october_garden, pass_days, pass_season, spot_at, sunny_day_at,
+}
 
 test "a garden can begin on any real day, and on no other" {
   (year, month, day) = each((0, 1, 1), (2000, 2, 29), (2028, 2, 29), (9999, 12, 31))
@@ -22,12 +24,39 @@ test "bought bulbs are numbered in order, and stay in the shed until they're pla
   expect garden.record(1).spot == spot_at(30)
 }
 
-test "a bulb is awake when it's bought, except in summer" {
-  (month, day, stage) =
-    each((5, 31, "waiting"), (6, 1, "resting"), (8, 31, "resting"), (9, 1, "waiting"))
+test "a bulb is awake when it's bought, except from May to August" {
+  (month, day, stage) = each(
+    (4, 30, "waiting"),
+    (5, 1, "resting"),
+    (5, 31, "resting"),
+    (6, 1, "resting"),
+    (8, 31, "resting"),
+    (9, 1, "waiting"),
+  )
 
   var garden = Garden.new(2028, month, day)
   expect garden.record(garden.buy(favorite, 35_000)).stage.name == stage
+}
+
+test "a bulb that's bought on 31 May for the autumn flowers next spring" {
+  var garden = Garden.new(2028, 5, 31)
+  id = garden.buy(favorite, 35_000)
+  expect garden.record(id).stage == :resting
+  while garden.date() < date(2028, 10, 15) { garden.pass_day(sunny_day_at(150)) }
+  garden.plant(id, spot_at(0))
+  pass_season(edit garden)
+  expect garden.blooms(2029) == [Bloom { bulb: id, date: date(2029, 3, 29) }]
+}
+
+test "a bulb that's bought and planted on 1 May rests until September" {
+  var garden = Garden.new(2028, 5, 1)
+  id = buy_and_plant(edit garden)
+  pass_days(edit garden, 123, sunny_day_at(150))
+  bulb = garden.record(id)
+  expect garden.date() == date(2028, 9, 1)
+  expect (bulb.stage, bulb.cold_days, bulb.warmth) == (:resting, 0, 0)
+  garden.pass_day(sunny_day_at(50))
+  expect (garden.record(id).stage, garden.record(id).cold_days) == (:waiting, 1)
 }
 
 test "a bulb can't be planted twice, or before it's bought" {
