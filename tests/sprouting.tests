@@ -133,6 +133,31 @@ test "31 May counts as usual for a bulb that misses its spring" {
   expect after.reserves == before.reserves - before.reserves / 1000
 }
 
+test "whatever day a bulb is bought on, it lives to the end of the spring that it's meant for" {
+  bought = each(date(2028, 1, 1).through(date(2028, 12, 31)))
+  is_planted = each(false, true)
+  spring = if bought <= date(2028, 4, 30) { 2028 } else { 2029 }
+  wakes = max(bought, date(spring - 1, 9, 1))
+
+  var garden = Garden.new(bought.year, bought.month, bought.day)
+  id = garden.buy(favorite, 35_000)
+  if is_planted { garden.plant(id, spot_at(0)) }
+
+  // Until it wakes, neither warmth nor cold does anything for it.
+  while garden.date() < wakes {
+    garden.pass_day(Weather { outdoors: 90, shed: 90, sunshine: 0 })
+  }
+
+  expect (garden.record(id).cold_days, garden.record(id).warmth) == (0, 0)
+
+  // Frost keeps it from sprouting, so that it waits for as long as it can.
+  days = wakes.through(date(spring, 5, 31)).size
+  pass_days(edit garden, days - 1, Weather { outdoors: 0, shed: 0, sunshine: 0 })
+  expect garden.record(id).stage == :waiting
+  garden.pass_day(Weather { outdoors: 0, shed: 0, sunshine: 0 })
+  expect (garden.record(id).stage, garden.record(id).cold_days) == (:missed_spring, days)
+}
+
 test "a dead bulb stays dead, through later springs and a lifting" {
   var garden = october_garden()
   _ = buy_and_plant(edit garden, 1000, spot_at(0, depth: 30))
