@@ -15,8 +15,6 @@
   shoot comes up. They needn't be in a row, and days in a cold shed count.
 - **Whose growth figures?** The spec gives none. These were chosen so that a 35 g bulb in a Dutch
   year flowers in April and leaves a bulb of its own size and two offsets. They aren't measured.
-- **Should a bulb that's bought in May be awake?** It is, so one that's bought on 31 May for the
-  autumn dies that day, while one that's bought on 1 June lives.
 
 ## Rules that must always hold
 1. A bulb flowers only if it was large enough and got the cold that its variety needs.
@@ -37,8 +35,9 @@
 12. From 1 June to 31 August, no bulb is waiting to sprout.
 
 ## Other rules
-- A bulb rests from when it's formed until 1 September. One that's bought from September to May is
-  awake already, and starts with no cold.
+- A bulb rests from when it's formed until 1 September, and counts no cold or warmth before then. So
+  does one that's bought from 1 May to 31 August, planted or not. One that's bought from 1 September
+  to 30 April is awake already, and starts with no cold.
 - A dormant bulb burns a thousandth of its reserves each day, in the ground or in the shed.
 - A planted bulb sprouts after 100 degree-days above 0 °C, and 5 more for each cm of depth, counted
   from 1 February. It needs twice that while it's short of cold.

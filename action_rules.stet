@@ -31,13 +31,13 @@ pub spec fn is_possible_spot(spot: Spot) -> Bool {
     and 1 <= spot.depth <= 100
 }
 
-// A bought bulb lies in the shed. It's awake unless it's bought in June, July or August.
+// A bought bulb lies in the shed. It's awake unless it's bought from 1 May to 31 August.
 pub spec fn is_just_bought(bulb: Bulb, variety: Variety, weight: Milligrams, today: Date) -> Bool {
   rules.is_new(bulb)
     and (bulb.variety, bulb.weight) == (variety, weight)
     and bulb.mother is none
     and bulb.spot is none
-    and bulb.stage == if 6 <= today.month <= 8 { :resting } else { :waiting }
+    and bulb.stage == if 5 <= today.month <= 8 { :resting } else { :waiting }
 }
 
 pub spec fn can_be_planted(bulb: Bulb) -> Bool {

@@ -81,8 +81,9 @@ const warmth_to_leaf_fall = 750
 // Leaves that are still green in August die down however cool the year has been.
 const last_month_in_leaf = 7
 
+// One that's sold from May to August is taken to be for the coming autumn.
 pub fn Bulb.bought(variety: Variety, weight: Milligrams, today: Date) -> Bulb {
-  stage: Stage = if season_of(today) is :summer { :resting } else { :waiting }
+  stage: Stage = if 5 <= today.month <= 8 { :resting } else { :waiting }
   Bulb { variety, weight, reserves: weight, stage }
 }
 

@@ -99,7 +99,8 @@ export fn Garden.record(self, id: BulbId) -> Bulb fails Problem {
   @bulbs.get(id) else fail :unknown_bulb
 }
 
-// Puts a new bulb in the shed, and returns its number.
+// Puts a new bulb in the shed, and returns its number. One that's bought from 1 May to 31 August
+// rests until 1 September. Any other is awake, and has to sprout by the coming 31 May.
 export fn Garden.buy(edit self, variety: Variety, weight: Milligrams) -> BulbId fails Problem {
   claim rules.keeps_records(old @bulbs, @bulbs)
   claim @today == old @today and rules.gains_no_cold_or_food(old @bulbs, @bulbs)

@@ -35,7 +35,7 @@ fn Diary.note_new_bulbs(edit self, garden: Garden) {
 
 // A daughter's winter begins on the next 1 September. A bought bulb's may have begun already.
 fn is_in_its_winter(bulb: Bulb, first_seen: Date, today: Date) -> Bool {
-  is_bought_in_spring = bulb.mother is none and first_seen.month < 6
+  is_bought_in_spring = bulb.mother is none and first_seen.month < 5
   year = if is_bought_in_spring { first_seen.year - 1 } else { first_seen.year }
   date(year, 9, 1) <= today < date(year + 1, 6, 1)
 }

@@ -296,11 +296,13 @@ static clock_t time_a_busy_year(tulips_Garden *garden) {
   return clock() - start;
 }
 
-// Returns a garden in October, whose bulbs all died in the shed in June.
+// Returns a garden in October, whose bulbs all died in the shed at the end of May.
 static tulips_Garden garden_of_the_dead(int bulbs) {
-  tulips_Garden garden = new_garden(2027, 5, 31);
+  tulips_Garden garden = new_garden(2027, 4, 30);
   for (int i = 0; i < bulbs; i++) tulips_Garden_buy(&garden, &favorite, 35000);
-  pass_days(&garden, 137);
+  pass_days(&garden, 168);
+  tulips_BulbSlice dead = tulips_Garden_records(&garden);
+  for (int i = 0; i < bulbs; i++) EXPECT(dead.data[i].stage == tulips_Stage_missed_spring);
   return garden;
 }
 
