@@ -7,14 +7,6 @@
   from 21 cm it keeps about three flowers a year for good. Without that rule it would stop down to
   22 cm. Deep bulbs split too seldom to crowd themselves out, so stopping them would take different
   growth figures, or a different rule of division. Both are kept as the owner gave them.
-- **Which hemisphere?** The gardener is Dutch, so the seasons follow the northern calendar. A
-  southern garden would have to shift its dates by six months.
-- **When is a bulb "large enough"?** It's judged by its weight when it was formed or bought, since a
-  tulip makes its flower in summer. What it burns in storage doesn't change the verdict.
-- **What is "required cold"?** A number of days at 9 °C or below, between 1 September and the day the
-  shoot comes up. They needn't be in a row, and days in a cold shed count.
-- **Whose growth figures?** The spec gives none. These were chosen so that a 35 g bulb in a Dutch
-  year flowers in April and leaves a bulb of its own size and two offsets. They aren't measured.
 
 ## Rules that must always hold
 1. A bulb flowers only if it was large enough and got the cold that its variety needs.
@@ -35,6 +27,13 @@
 12. From 1 June to 31 August, no bulb is waiting to sprout.
 
 ## Other rules
+- The seasons follow the northern calendar. A southern garden has to shift its dates by six months.
+- A bulb is large enough to flower by its weight when it was formed or bought, since a tulip makes its
+  flower in summer. What it burns in storage doesn't change that.
+- A bulb's cold is its number of days at 9 °C or below, from 1 September to the day that its shoot
+  comes up. They needn't be in a row, and days in a cold shed count.
+- The growth figures are those below. They aren't measured, but chosen so that a 35 g bulb in a Dutch
+  year flowers in April and leaves a bulb of its own size and two offsets.
 - A bulb rests from when it's formed until 1 September, and counts no cold or warmth before then. So
   does one that's bought from 1 May to 31 August, planted or not. One that's bought from 1 September
   to 30 April is awake already, and starts with no cold.
