@@ -1,12 +1,13 @@
 # Notes
 
 ## Open questions about the spec
-- **Must a deep clump stop flowering too?** The rule that spares a replacement was accepted so long
-  as a neglected clump still stops in the end. In Dutch weather, a clump of a variety that flowers at
-  15 g does stop if it's 17 cm deep or less. From about 18 cm it can flower again decades later, and
-  from 21 cm it keeps about three flowers a year for good. Without that rule it would stop down to
-  22 cm. Deep bulbs split too seldom to crowd themselves out, so stopping them would take different
-  growth figures, or a different rule of division. Both are kept as the owner gave them.
+- **Must every neglected clump stop flowering?** The rule that spares a replacement was accepted so
+  long as a neglected clump still stops in the end. In Dutch weather, that of a 35 g bulb that flowers
+  at 15 g and makes two offsets does stop if it's 17 cm deep or less. From about 18 cm it can flower
+  again decades later, and from 21 cm it keeps three or four flowers a year. Without that rule it
+  would stop down to 22 cm. A variety that flowers at 12 g now goes on even at 15 cm, and one with no
+  offsets always does. Such bulbs split too seldom to crowd themselves out, so stopping them would
+  take other growth figures or another rule of division. Both are kept as the owner gave them.
 
 ## Rules that must always hold
 1. A bulb flowers only if it was large enough and got the cold that its variety needs.

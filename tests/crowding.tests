@@ -32,7 +32,7 @@ fn late_flowers(depth: Int) -> Int {
 }
 
 test "a neglected clump that's 17 cm deep or less doesn't flower again" {
-  expect late_flowers(each(1, 5, 10, 15, 17)) == 0
+  expect late_flowers(each(1..=17)) == 0
 }
 
 // NOTES.md asks the owner about this.
