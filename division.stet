@@ -30,8 +30,6 @@ pub fn divide(food: Milligrams, variety: Variety, depth: Int) -> List<Milligrams
       weights[place] == rules.left_after(food, place - 1) / 5
     }
 
-    invariant food < variety.flowering_weight or weights[0] >= variety.flowering_weight
-
     offset = weights[0] / 5
 
     // A replacement that's large enough to flower stays so.

@@ -15,10 +15,7 @@ proof fn more_offsets_leave_less(food: Int, fewer: Int, more: Int) {
   decreases more
   claim left_after(food, more) <= left_after(food, fewer)
 
-  if fewer < more {
-    more_offsets_leave_less(food, fewer, more - 1)
-    more_food_leaves_more(food, food, more - 1)
-  }
+  if fewer < more { more_offsets_leave_less(food, fewer, more - 1) }
 }
 
 // Each large daughter of the poorer mother has a large one in the same place among the richer's.
@@ -38,11 +35,9 @@ proof fn keeps_a_large_share(
     place < daughters and share_of(more, daughters, place) >= variety.flowering_weight
   }
 
-  more_food_leaves_more(less, less, fewer_daughters - 1)
   more_food_leaves_more(less, less, place - 1)
   more_food_leaves_more(less, more, place - 1)
   more_food_leaves_more(less, more, fewer_daughters - 1)
-  prove less / (6000 + 400 * depth) <= more / (6000 + 400 * depth)
   if 0 <= daughters < fewer_daughters {
     more_offsets_leave_less(more, daughters, fewer_daughters - 1)
   }
