@@ -1,13 +1,7 @@
 # Notes
 
 ## Open questions about the spec
-- **Must every neglected clump stop flowering?** The rule that spares a replacement was accepted so
-  long as a neglected clump still stops in the end. In Dutch weather, that of a 35 g bulb that flowers
-  at 15 g and makes two offsets does stop if it's 17 cm deep or less. From about 18 cm it can flower
-  again decades later, and from 21 cm it keeps three or four flowers a year. Without that rule it
-  would stop down to 22 cm. A variety that flowers at 12 g now goes on even at 15 cm, and one with no
-  offsets always does. Such bulbs split too seldom to crowd themselves out, so stopping them would
-  take other growth figures or another rule of division. Both are kept as the owner gave them.
+None.
 
 ## Rules that must always hold
 1. A bulb flowers only if it was large enough and got the cold that its variety needs.
@@ -26,6 +20,12 @@
 11. For the same variety and depth, more food never gives a mother fewer daughters that are large
     enough to flower.
 12. From 1 June to 31 August, no bulb is waiting to sprout.
+13. Every garden can be saved and loaded again. Loaded or copied, it answers every later call just as
+    the original would, and nothing that I do to one affects the other.
+14. Whatever bytes it came from, a garden that loads keeps all of these rules, then and afterward. No
+    bytes abort the load, or any later call.
+15. A save that's cut short, added to, or changed in any one byte is refused.
+16. Saves of version 1 load in every later release.
 
 ## Other rules
 - The seasons follow the northern calendar. A southern garden has to shift its dates by six months.
@@ -61,9 +61,26 @@
   Under 300 mg of food makes no daughter.
 - A mother whose food is at least her variety's flowering weight stops before the first offset that
   would take her replacement below that weight. Leaving exactly that weight is allowed.
+- Some neglected clumps go on flowering, since their bulbs split too seldom to crowd themselves out.
+  In Dutch weather, that of a 35 g bulb that flowers at 15 g and makes two offsets stops if it's 17 cm
+  deep or less. From about 18 cm it can flower again decades later, and from 21 cm it keeps three or
+  four flowers a year. A variety that flowers at 12 g goes on even at 15 cm, and one with no offsets
+  always does.
 - Lifting a plant in leaf ends its growth, and divides the food that it has so far in the same way.
   A dormant bulb that's lifted keeps its cold and warmth.
 - Inputs are refused outside these ranges, to catch wrong units: a bought or flowering weight of 1 mg
   to 1 kg, a depth of 1 to 100 cm, a position within 100 km, -90 to 60 °C, 0 to 1,440 minutes of sun,
   0 to 365 cold days, 1 to 1,000 degree-days to bloom, and 0 to 5 offsets. A garden begins on a
   real day in the years 0 to 9999, and the calendar's last day can't be passed.
+- A save has just one spelling. So `-0`, a number outside C's `int64_t`, a spot with only some of its
+  three fields, and a gap in the bulbs' numbers are all damage. A version has no sign or leading zero
+  either, but may have any number of digits.
+- A loaded record has to be within the ranges of the inputs, and within these limits of growth:
+  - A shoot takes two days, so leaves and bloom dates fall from 3 February to 1 August. A bulb can be
+    resting from 3 February, or from 1 May if it was bought, to the morning of 1 September.
+  - It has no more cold, warmth or earnings than the days so far could give, and has burned no more
+    than they could take. A day gives at most 60 degree-days, and under 3,900 mg. That makes 274 cold
+    days in a winter, 181 days in leaf, and no daughter over 1,411,800 mg.
+  - Its stage and its flower fit its warmth, and its leaves and reserves fit what sprouting leaves.
+  - A plant in leaf bloomed this year, if at all. A daughter wakes no sooner than the September after
+    her mother's bloom, and her own is in a later year.
