@@ -78,6 +78,13 @@ export fn Garden.new(year: Int, month: Int, day: Int) -> Garden fails Problem {
   Garden { today: Date.of(year, month, day) else fail :bad_date }
 }
 
+// Returns a second garden in the same state. Nothing that's done to one affects the other.
+export fn Garden.copy(self) -> Garden {
+  claim identical(result, self)
+
+  self
+}
+
 // Returns the day whose weather the garden is waiting for.
 export fn Garden.date(self) -> Date {
   claim result == @today

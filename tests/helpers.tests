@@ -63,3 +63,15 @@ pub fn pass_season(edit garden: Garden, from_day: Int = 0, to_day: Int = 260) {
     garden.pass_day(sunny_day_at(if day < 140 { 50 } else { 130 }))
   }
 }
+
+// The garden of the saves in these tests, with one bulb planted on the first day of the season.
+pub fn one_bulb_garden() -> Garden {
+  var garden = october_garden()
+  garden.plant(garden.buy(Variety { ..favorite, tag: 1 }, 35_000), Spot {
+    x: -20,
+    y: 30,
+    depth: 15,
+  })
+
+  garden
+}

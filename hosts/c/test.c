@@ -114,6 +114,25 @@ static void test_family_tree(void) {
   tulips_drop_Garden(&garden);
 }
 
+static void test_a_copy_outlives_its_original(void) {
+  tulips_Garden garden, vase;
+  begin(&garden);
+  pass_days(&garden, 170);
+
+  tulips_Garden_copy(&garden, &vase);
+  EXPECT(tulips_Garden_cut_leaves(&vase, 0, 3).kind == tulips_NothingOrProblem_ok);
+  pass_days(&garden, 90);
+  tulips_Bulb uncut = tulips_Garden_record(&garden, 0).ok;
+  EXPECT(uncut.leaves == 4 && uncut.stage == tulips_Stage_spent);
+  tulips_drop_Garden(&garden);
+
+  EXPECT(tulips_Garden_date(&vase).month == 4 && tulips_Garden_records(&vase).size == 1);
+  pass_days(&vase, 90);
+  tulips_Bulb cut = tulips_Garden_record(&vase, 0).ok;
+  EXPECT(cut.leaves == 1 && cut.stage == tulips_Stage_spent && cut.earnings < uncut.earnings);
+  tulips_drop_Garden(&vase);
+}
+
 static void test_a_mistake_keeps_the_garden(void) {
   tulips_Garden garden;
   begin(&garden);
@@ -321,6 +340,7 @@ int main(void) {
   test_an_impossible_date_is_refused();
   test_lifting();
   test_family_tree();
+  test_a_copy_outlives_its_original();
   test_large_field(2000, 0);
   test_large_field(2000, 12);
   test_a_line_of_five_centuries();
