@@ -10,6 +10,7 @@ import ./family_rules
 import ./food_rules
 import ./problem { Problem }
 import ./rules
+import ./save_file
 import ./spot { Area, Spot }
 import ./variety { Milligrams, Variety, max_bought_weight }
 import ./weather { Weather }
@@ -77,6 +78,9 @@ export fn Garden.new(year: Int, month: Int, day: Int) -> Garden fails Problem {
 
   Garden { today: Date.of(year, month, day) else fail :bad_date }
 }
+
+// Returns the garden as lines of ASCII text, for the caller to store.
+export fn Garden.save(self) -> Text { save_file.write(@today, @bulbs) }
 
 // Returns a second garden in the same state. Nothing that's done to one affects the other.
 export fn Garden.copy(self) -> Garden {
