@@ -4,7 +4,10 @@
 import codec
 import crc
 import time { Date }
-import ./bulb { Bulb, BulbId }
+import ./bulb { Bulb, BulbId, Flower, Stage }
+import ./problem { Problem }
+import ./spot { Spot }
+import ./variety { Variety }
 
 const first_line = "tulip garden 1"
 const columns = "bulb,tag,flowering_weight,cold_needed,warmth_to_bloom,max_offsets,mother,first_daughter,daughter_count,weight,reserves,earnings,x,y,depth,stage,flower,bloom,cold_days,warmth,leaves,leaf_area"
@@ -48,4 +51,70 @@ fn line_of(id: BulbId, bulb: Bulb) -> Text {
 
 fn number_or_empty(value: Int?) -> Text {
   if value is some(number) { "{number}" } else { "" }
+}
+
+// Returns the date and the records in a save, whether or not any garden could have them.
+pub fn read(bytes: [u8]) -> (Date, List<Bulb>) fails Problem {
+  check_version(bytes)
+  (today, bulbs) = parse(bytes) else fail :damaged_save
+
+  // A save has only one spelling. So writing it again checks all that `parse` passes over, such as
+  // the columns' names, the bulbs' numbers, leading zeros, the checksum and anything after it.
+  if write(today, bulbs).bytes != bytes { fail :damaged_save }
+  (today, bulbs)
+}
+
+// The version isn't read as an Int, since one that's too large for that is still newer.
+fn check_version(bytes: [u8]) fails Problem {
+  (line, rest) = bytes.cut('\n')
+  version = line.strip_prefix("tulip garden ") else fail :not_a_save
+  is_number = version.first() is some('1'..='9') and version.all(byte => byte.is_digit())
+  if rest is none or not is_number { fail :not_a_save }
+  if version != "1" { fail :newer_save }
+}
+
+fn parse(bytes: [u8]) -> (Date, List<Bulb>)? {
+  var lines = bytes.split('\n'), bulbs = List<Bulb>()
+  _first_line = try lines.next()
+  today = try Date.parse(try lines.next())
+  _columns = try lines.next()
+  while lines.next() is some(line) {
+    if line.starts_with("end ") { break }
+    bulbs.push(try parse_bulb(line))
+  }
+
+  (today, bulbs)
+}
+
+fn parse_bulb(line: [u8]) -> Bulb? {
+  // They're counted first, since a list of a huge line's fields could use up the memory.
+  if line.split(',').count() != 22 { return none }
+  fields = line.split(',').list()
+  Bulb {
+    variety: Variety {
+      tag: try fields[1].to_int(),
+      flowering_weight: try fields[2].to_int(),
+      cold_days: try fields[3].to_int(),
+      warmth_to_bloom: try fields[4].to_int(),
+      max_offsets: try fields[5].to_int(),
+    },
+    mother: fields[6].to_int(),
+    first_daughter: try fields[7].to_int(),
+    daughter_count: try fields[8].to_int(),
+    weight: try fields[9].to_int(),
+    reserves: try fields[10].to_int(),
+    earnings: try fields[11].to_int(),
+    spot: parse_spot(fields[12], fields[13], fields[14]),
+    stage: try Stage.from_name(try fields[15].utf8()),
+    flower: try Flower.from_name(try fields[16].utf8()),
+    bloom: Date.parse(fields[17]),
+    cold_days: try fields[18].to_int(),
+    warmth: try fields[19].to_int(),
+    leaves: try fields[20].to_int(),
+    leaf_area: try fields[21].to_int(),
+  }
+}
+
+fn parse_spot(x: [u8], y: [u8], depth: [u8]) -> Spot? {
+  Spot { x: try x.to_int(), y: try y.to_int(), depth: try depth.to_int() }
 }

@@ -1,5 +1,7 @@
 // Saves of version 1. They have to load in every later release, so never change them.
 
+import crc
+
 const columns = "bulb,tag,flowering_weight,cold_needed,warmth_to_bloom,max_offsets,mother,first_daughter,daughter_count,weight,reserves,earnings,x,y,depth,stage,flower,bloom,cold_days,warmth,leaves,leaf_area"
 
 pub const empty_save = """
@@ -32,3 +34,10 @@ pub const winter_save = """
   end 73ba5758
 
   """
+
+// Replaces some text in a save wherever it appears, and works out the checksum again.
+pub fn edited(save: Str, before: Str, after: Str) -> Text {
+  expect save.contains(before)
+  body = save[..save.size - "end 00000000\n".size].replace(before, after)
+  "{body}end {Int(crc.crc32(0, body)).hex(8)}\n"
+}
