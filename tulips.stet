@@ -8,6 +8,8 @@ import ./day_rules
 import ./family { Relative }
 import ./family_rules
 import ./food_rules
+import ./limits
+import ./lineage
 import ./problem { Problem }
 import ./rules
 import ./save_file
@@ -81,6 +83,17 @@ export fn Garden.new(year: Int, month: Int, day: Int) -> Garden fails Problem {
 
 // Returns the garden as lines of ASCII text, for the caller to store.
 export fn Garden.save(self) -> Text { save_file.write(@today, @bulbs) }
+
+// Makes a new garden from a save. It takes any bytes, and refuses those that aren't a save, are of
+// a newer version, are damaged, or have records that no garden could have.
+export fn Garden.load(bytes: [u8]) -> Garden fails Problem {
+  (today, bulbs) = save_file.read(bytes)
+  if not bulbs.all(bulb => limits.allow(bulb, today)) { fail :impossible_garden }
+  if not lineage.is_consistent(bulbs, today) { fail :impossible_garden }
+  var garden = Garden { today, bulbs }
+  garden.skip_the_dead()
+  garden
+}
 
 // Returns a second garden in the same state. Nothing that's done to one affects the other.
 export fn Garden.copy(self) -> Garden {

@@ -75,3 +75,6 @@ pub fn one_bulb_garden() -> Garden {
 
   garden
 }
+
+// Just the spot of that garden's bulb.
+pub const one_bulb_bed = Area { min_x: -20, min_y: 30, max_x: -20, max_y: 30 }

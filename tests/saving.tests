@@ -1,10 +1,7 @@
-import ../spot { Area }
 import ../tulips { Garden }
 import ../variety { Variety }
-import ./helpers { favorite, october_garden, one_bulb_garden, pass_season }
+import ./helpers { favorite, october_garden, one_bulb_bed, one_bulb_garden, pass_season }
 import ./saves { empty_save, summer_save, winter_save }
-
-const bed = Area { min_x: -20, min_y: 30, max_x: -20, max_y: 30 }
 
 test "an empty garden's save has its date, the columns and a checksum" {
   expect october_garden().save() == empty_save
@@ -21,7 +18,7 @@ test "a save has a line for every bulb, living or not" {
 test "a bulb in the shed has empty fields for its spot" {
   var garden = one_bulb_garden()
   pass_season(edit garden, 0, 97)
-  _ = garden.lift(bed)
+  _ = garden.lift(one_bulb_bed)
   expect garden.save() == winter_save
 }
 

@@ -1,0 +1,106 @@
+import ../tulips { Bloom, Garden, Harvest }
+import ./helpers {
+  date, daughter_weights, favorite, one_bulb_bed, one_bulb_garden, pass_season, pass_until, spot_at,
+}
+import ./saves { edited, empty_save, summer_save, winter_save }
+
+test "an empty garden loads with its date, and numbers its first bulb 0" {
+  var garden = Garden.load(empty_save)
+  expect garden.date() == date(2027, 10, 15) and garden.records().is_empty()
+  expect garden.buy(favorite, 35_000) == 0
+}
+
+test "a loaded garden has its flowers, its families and its bulbs to lift" {
+  var garden = Garden.load(summer_save)
+  expect garden.save() == summer_save
+  expect garden.blooms(2028) == [Bloom { bulb: 0, date: date(2028, 3, 28) }]
+  expect garden.family_tree(0).map(relative => relative.bulb) == [0, 1, 2, 3]
+  expect garden.lift(one_bulb_bed) == Harvest { display: [1], growing_on: [2, 3] }
+  expect garden.buy(favorite, 35_000) == 4
+}
+
+test "saving and loading on every morning of the season changes nothing" {
+  var garden = one_bulb_garden()
+  for day in 0..260 {
+    garden = Garden.load(garden.save())
+    pass_season(edit garden, day, day + 1)
+  }
+
+  expect garden.save() == summer_save
+}
+
+test "a half-chilled bulb that's loaded from the shed keeps its cold" {
+  var garden = Garden.load(winter_save)
+  garden.plant(0, spot_at(0))
+  pass_season(edit garden, 97)
+  expect garden.record(0).bloom == date(2028, 3, 28)
+  expect daughter_weights(garden, 0) == [32_186, 10_057, 8046]
+}
+
+test "a load gives the first problem that applies" {
+  impossible = edited(summer_save, "32186", "32187")
+  expect Garden.load(impossible) fails :impossible_garden
+  damaged = edited(impossible, "8046", "08046")
+  expect Garden.load(damaged) fails :damaged_save
+  expect Garden.load(edited(damaged, "garden 1", "garden 2")) fails :newer_save
+  expect Garden.load(edited(damaged, "garden 1", "garden 0")) fails :not_a_save
+}
+
+test "a family whose records break a rule is impossible" {
+  (before, after) = each(
+    ("2028-03-28,140", "2028-03-28,97"),
+    (",15000,", ",35001,"),
+    ("\n2,1,", "\n2,2,"),
+    ("2,0,0,0,10057", "2,1,0,0,10057"),
+    ("2,0,0,0,10057", "2,,0,0,10057"),
+    ("2,0,0,0,10057", "2,2,0,0,10057"),
+    ("2,0,0,0,10057", "2,-1,0,0,10057"),
+    ("32186", "32187"),
+    ("42830", "42831"),
+    (",,1,3,", ",,1,2,"),
+    (",,1,3,", ",,0,3,"),
+    (",,1,3,", ",0,1,3,"),
+    (",300,2,", ",300,1,"),
+    ("7781,0,-20,30,15,resting", "7781,0,-20,30,15,waiting"),
+    ("3,1,15000,98,300,2,0,0,0,8046,7781,0,-20,30,15,resting,undecided,,0,0,0,0\n", ""),
+    ("7781,0,-20,30,15", "7781,0,-20,30,101"),
+    ("42830,-20,30,15", "42830,,,"),
+    ("2028-03-28", "2028-07-01"),
+  )
+
+  expect Garden.load(edited(summer_save, before, after)) fails :impossible_garden
+}
+
+test "daughters that share their mother's food in the wrong way are impossible" {
+  unfair = edited(edited(summer_save, "32186", "32185"), "8046", "8047")
+  expect Garden.load(unfair) fails :impossible_garden
+}
+
+test "a daughter can't flower in the same year as her mother, or earlier" {
+  var garden = one_bulb_garden()
+  pass_season(edit garden)
+  pass_until(edit garden, 2030, 7, 1)
+  expect garden.blooms(2029).size == 1
+  expect Garden.load(
+    edited(garden.save(), ",2029-", each(",2028-", ",2027-"))
+  ) fails :impossible_garden
+}
+
+test "a bulb with a value that no call accepts and no growth reaches is impossible" {
+  (before, after) = each(
+    ("31811", "35001"),
+    ("35000", "1000001"),
+    ("35000,31811", "1000001,1000001"),
+    ("35000,31811", "0,0"),
+    ("31811,0", "31811,9000000000000000000"),
+    ("waiting", "in_leaf"),
+    (",98,", ",366,"),
+    (",,,,", ",10000001,0,15,"),
+  )
+
+  expect Garden.load(edited(winter_save, before, after)) fails :impossible_garden
+}
+
+test "an edit that breaks no rule loads" {
+  expect Garden.load(edited(winter_save, ",97,", ",90,")).record(0).cold_days == 90
+}
