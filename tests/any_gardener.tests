@@ -96,3 +96,22 @@ test "whatever she does, every cold day is counted and no food is lost" (steps: 
     expect daughter_weights(garden, id).sum() == expected
   }
 }
+
+test "whatever she does, a garden that's loaded or copied after each step goes on alike" (
+  steps: List<Step>,
+) {
+  var garden = october_garden(), diary = Diary {}
+  for x in [0, 10] { _ = buy_and_plant(edit garden, 35_000, spot_at(x)) }
+  diary.note_new_bulbs(garden)
+  for _ in 0..2 { take_step(edit garden, edit diary, :dutch_days(90)) }
+
+  var twin = garden.copy(), twin_diary = copy diary
+  for step in steps {
+    twin = Garden.load(twin.save()).copy()
+    take_step(edit garden, edit diary, step)
+    take_step(edit twin, edit twin_diary, step)
+    expect (twin.date(), twin.records()) == (garden.date(), garden.records())
+  }
+
+  expect twin.lift(row_from(0, 100)) == garden.lift(row_from(0, 100))
+}
