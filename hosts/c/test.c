@@ -114,6 +114,69 @@ static void test_family_tree(void) {
   tulips_drop_Garden(&garden);
 }
 
+// Saves a garden, frees it, and loads it again.
+static void reload(tulips_Garden *garden) {
+  tulips_Text save = tulips_Garden_save(garden);
+  tulips_drop_Garden(garden);
+  tulips_GardenOrProblem loaded = tulips_Garden_load((tulips_Bytes){(const uint8_t *)save.data, save.size});
+  tulips_drop_Text(&save);
+  EXPECT(loaded.kind == tulips_GardenOrProblem_ok);
+  *garden = loaded.ok;
+}
+
+static bool have_the_same_save(const tulips_Garden *one, const tulips_Garden *other) {
+  tulips_Text a = tulips_Garden_save(one), b = tulips_Garden_save(other);
+  bool is_same = a.size == b.size && memcmp(a.data, b.data, a.size) == 0;
+  tulips_drop_Text(&a);
+  tulips_drop_Text(&b);
+  return is_same;
+}
+
+static void test_loading_every_morning(void) {
+  tulips_Garden kept, reloaded;
+  begin(&kept);
+  begin(&reloaded);
+  for (int day = 0; day < 3 * 365; day++) {
+    reload(&reloaded);
+    pass_days(&reloaded, 1);
+    pass_days(&kept, 1);
+  }
+
+  EXPECT(tulips_Garden_records(&kept).size > 4 && have_the_same_save(&kept, &reloaded));
+  tulips_drop_Garden(&kept);
+  tulips_drop_Garden(&reloaded);
+}
+
+static tulips_Problem problem_with(const char *text) {
+  tulips_GardenOrProblem loaded = tulips_Garden_load((tulips_Bytes){(const uint8_t *)text, text ? strlen(text) : 0});
+  EXPECT(loaded.kind == tulips_GardenOrProblem_failed);
+  return loaded.failed;
+}
+
+static void test_a_bad_save_is_refused(void) {
+  EXPECT(problem_with(NULL) == tulips_Problem_not_a_save);
+  EXPECT(problem_with("\xff\xfe\n") == tulips_Problem_not_a_save);
+  EXPECT(problem_with("tulip garden 2\n") == tulips_Problem_newer_save);
+  EXPECT(problem_with("tulip garden 1\n\xff") == tulips_Problem_damaged_save);
+}
+
+static void test_problems_keep_their_numbers_and_have_their_own_messages(void) {
+  static const tulips_Problem problems[] = {
+    tulips_Problem_bad_variety, tulips_Problem_bad_weight, tulips_Problem_bad_spot, tulips_Problem_bad_area,
+    tulips_Problem_bad_weather, tulips_Problem_calendar_ended, tulips_Problem_unknown_bulb,
+    tulips_Problem_not_in_shed, tulips_Problem_no_flower, tulips_Problem_no_such_leaves, tulips_Problem_bad_date,
+    tulips_Problem_not_a_save, tulips_Problem_newer_save, tulips_Problem_damaged_save,
+    tulips_Problem_impossible_garden,
+  };
+  for (size_t i = 0; i < sizeof problems / sizeof problems[0]; i++) {
+    EXPECT(problems[i] == i);
+    for (size_t j = 0; j < i; j++) {
+      tulips_Str a = tulips_Problem_describe(problems[i]), b = tulips_Problem_describe(problems[j]);
+      EXPECT(a.size != b.size || memcmp(a.data, b.data, a.size) != 0);
+    }
+  }
+}
+
 static void test_a_copy_outlives_its_original(void) {
   tulips_Garden garden, vase;
   begin(&garden);
@@ -259,6 +322,7 @@ static void test_the_best_fed_line_stops_growing(void) {
   tulips_BulbSlice bulbs = tulips_Garden_records(&garden);
   EXPECT(bulbs.size == 201);
   for (size_t id = 0; id < bulbs.size; id++) EXPECT(900000 < bulbs.data[id].weight && bulbs.data[id].weight < 1428000);
+  reload(&garden);
   tulips_drop_Garden(&garden);
 }
 
@@ -332,6 +396,41 @@ static void test_the_dead_slow_no_call(void) {
   tulips_drop_Garden(&old);
 }
 
+static void test_the_dead_slow_no_loaded_or_copied_garden(void) {
+  tulips_Garden young = garden_of_the_dead(0), loaded = garden_of_the_dead(200000), copied;
+  reload(&loaded);
+  tulips_Garden_copy(&loaded, &copied);
+  clock_t usual = time_a_busy_year(&young);
+  EXPECT(is_about_as_quick(time_a_busy_year(&loaded), usual));
+  EXPECT(is_about_as_quick(time_a_busy_year(&copied), usual));
+  tulips_drop_Garden(&young);
+  tulips_drop_Garden(&loaded);
+  tulips_drop_Garden(&copied);
+}
+
+// Times a copy, a save and a load of a field in which each mother has left five daughters.
+static clock_t time_keeping_a_field(int mothers) {
+  tulips_Garden garden = new_garden(2028, 2, 1), copied;
+  tulips_Variety splitter = {.flowering_weight = 15000, .warmth_to_bloom = 1, .max_offsets = 4};
+  for (int i = 0; i < mothers; i++) plant_in_bed(&garden, tulips_Garden_buy(&garden, &splitter, 500000).ok, i);
+  tulips_Weather hot = {.outdoors = 600, .shed = 170, .sunshine = 360};
+  for (int day = 0; day < 16; day++) tulips_Garden_pass_day(&garden, &hot);
+  EXPECT(tulips_Garden_records(&garden).size == 6 * (size_t)mothers);
+
+  clock_t start = clock();
+  tulips_Garden_copy(&garden, &copied);
+  reload(&garden);
+  clock_t time = clock() - start;
+  EXPECT(have_the_same_save(&garden, &copied));
+  tulips_drop_Garden(&garden);
+  tulips_drop_Garden(&copied);
+  return time;
+}
+
+static void test_keeping_660000_records_takes_time_in_proportion(void) {
+  EXPECT(is_about_as_quick(time_keeping_a_field(110000), 20 * time_keeping_a_field(5500)));
+}
+
 int main(void) {
   test_a_mistake_keeps_the_garden();
   test_no_number_stops_a_call();
@@ -340,6 +439,9 @@ int main(void) {
   test_an_impossible_date_is_refused();
   test_lifting();
   test_family_tree();
+  test_loading_every_morning();
+  test_a_bad_save_is_refused();
+  test_problems_keep_their_numbers_and_have_their_own_messages();
   test_a_copy_outlives_its_original();
   test_large_field(2000, 0);
   test_large_field(2000, 12);
@@ -347,5 +449,7 @@ int main(void) {
   test_the_best_fed_line_stops_growing();
   test_the_dead_slow_no_call();
   test_an_old_bed_is_as_quick_as_a_young_one();
+  test_the_dead_slow_no_loaded_or_copied_garden();
+  test_keeping_660000_records_takes_time_in_proportion();
   puts("The C tests passed.");
 }
