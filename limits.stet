@@ -7,6 +7,8 @@
 
 import time { Date }
 import ./bulb { Bulb }
+import ./rules
+import ./save_rules
 import ./variety { Milligrams, max_bought_weight }
 
 // In tenths of a degree-day. The slowest bulb to sprout is 100 cm deep and short of cold.
@@ -31,6 +33,16 @@ const max_weight = 2 * max_days_in_leaf * max_daily_earnings
 
 // Says whether a bulb's record is within the limits on the morning of the given day.
 pub fn allow(bulb: Bulb, today: Date) -> Bool {
+  claim never panics
+  claim if result { save_rules.has_sane_values(bulb, today) }
+  claim if result {
+    rules.flowers_by_the_rule(bulb) and rules.has_sound_stores(bulb)
+  }
+
+  claim if result {
+    rules.is_planted_if_in_leaf(bulb) and rules.waits_only_in_season(bulb, today)
+  }
+
   has_possible_origin(bulb) and 0 <= bulb.reserves <= bulb.weight and match bulb.stage {
     :resting => can_rest(bulb, today) and is_dormant_after(bulb, days_since_first_leaf(today), 0)
     :waiting => can_wait(bulb, today)

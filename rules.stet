@@ -54,6 +54,11 @@ pub spec fn has_one_mother(bulbs: [Bulb], id: BulbId) -> Bool {
     }
 }
 
+// Even a mother who left no daughters shows the number that her first would have had.
+pub spec fn comes_before_her_daughters(bulbs: [Bulb], id: BulbId) -> Bool {
+  bulbs[id].stage is not :spent or id < bulbs[id].first_daughter
+}
+
 // It has just been bought or formed, so it has spent nothing and gained nothing.
 pub spec fn is_new(bulb: Bulb) -> Bool {
   bulb.reserves == bulb.weight
@@ -158,6 +163,19 @@ pub spec fn has_a_fair_weight(bulbs: [Bulb], id: BulbId) -> Bool {
   mother = bulbs.get(mother_id) else return false
   replacement = bulbs.get(mother.first_daughter) else return false
   300 <= bulbs[id].weight <= replacement.weight
+}
+
+// All that the Garden claims of its records, whatever the date.
+pub spec fn are_sound(bulbs: [Bulb]) -> Bool {
+  (every bulb in bulbs {
+    is_planted_if_in_leaf(bulb) and flowers_by_the_rule(bulb) and has_sound_stores(bulb)
+  })
+    and (every id in 0..bulbs.size { comes_before_her_daughters(bulbs, id) })
+    and (every id in 0..bulbs.size { has_one_mother(bulbs, id) })
+    and (every id in 0..bulbs.size { feeds_her_daughters(bulbs, id) })
+    and (every id in 0..bulbs.size { passes_on_her_food(bulbs, id) })
+    and (every id in 0..bulbs.size { has_her_share(bulbs, id) })
+    and (every id in 0..bulbs.size { has_a_fair_weight(bulbs, id) })
 }
 
 // Both are spent, and they're of one variety and lay equally deep, but the second had at least as

@@ -13,6 +13,7 @@ import ./lineage
 import ./problem { Problem }
 import ./rules
 import ./save_file
+import ./save_rules
 import ./spot { Area, Spot }
 import ./variety { Milligrams, Variety, max_bought_weight }
 import ./weather { Weather }
@@ -36,6 +37,7 @@ pub type Garden {
   claim every bulb in @bulbs { rules.flowers_by_the_rule(bulb) }
   // **Mothers.**
   claim every id in 0..@bulbs.size { rules.has_one_mother(@bulbs, id) }
+  claim every id in 0..@bulbs.size { rules.comes_before_her_daughters(@bulbs, id) }
   // **Food.**
   claim every bulb in @bulbs { rules.has_sound_stores(bulb) }
   claim every id in 0..@bulbs.size { rules.feeds_her_daughters(@bulbs, id) }
@@ -87,6 +89,16 @@ export fn Garden.save(self) -> Text { save_file.write(@today, @bulbs) }
 // Makes a new garden from a save. It takes any bytes, and refuses those that aren't a save, are of
 // a newer version, are damaged, or have records that no garden could have.
 export fn Garden.load(bytes: [u8]) -> Garden fails Problem {
+  // **Loading.**
+  claim if save_file.read(bytes) fails problem { fails problem }
+  claim if save_file.read(bytes) returns saved {
+    if save_rules.could_be_a_garden(saved.0, saved.1) {
+      succeeds and result.today == saved.0 and result.bulbs == saved.1
+    } else {
+      fails :impossible_garden
+    }
+  }
+
   (today, bulbs) = save_file.read(bytes)
   if not bulbs.all(bulb => limits.allow(bulb, today)) { fail :impossible_garden }
   if not lineage.is_consistent(bulbs, today) { fail :impossible_garden }
@@ -265,7 +277,9 @@ fn Garden.end_growth_in(edit self, area: Area) {
     // The claim holds of the bulbs so far.
     invariant rules.has_ended_growth(before, @bulbs, area, id)
 
-    if @bulbs[id].stage is :in_leaf and @bulbs[id].lies_in(area) { @replace_by_daughters(id) }
+    if @bulbs[id].stage is :in_leaf and @bulbs[id].lies_in(area) {
+      replace_by_daughters(edit @bulbs, id)
+    }
   }
 }
 
@@ -343,24 +357,29 @@ export fn Garden.pass_day(edit self, weather: Weather) fails Problem {
   tomorrow = @today.plus_days(1) else fail :calendar_ended
   canopy = canopy_of(@bulbs, @first_living)
   for id in @first_living..@bulbs.size { @bulbs[id].pass_day(@today, weather, canopy) }
-  @end_ripe_growth()
-  @skip_the_dead()
+  end_ripe_growth(edit @bulbs, @first_living, @today)
   @today = tomorrow
+  @skip_the_dead()
 }
 
 fn Garden.skip_the_dead(edit self) {
   while @first_living < @bulbs.size and not @bulbs[@first_living].is_alive() { @first_living += 1 }
 }
 
-fn Garden.end_ripe_growth(edit self) {
-  claim day_rules.has_ended_ripe_growth(old @bulbs, @bulbs, @today, old @bulbs.size)
+// In the middle of a day the records fit neither today's date nor tomorrow's, so this can't be
+// given the Garden.
+fn end_ripe_growth(edit bulbs: List<Bulb>, first_living: BulbId, today: Date) {
+  proved require rules.has_none_alive_before(bulbs, first_living), rules.are_sound(bulbs)
+  claim rules.are_sound(bulbs)
+  claim day_rules.has_ended_ripe_growth(old bulbs, bulbs, today, old bulbs.size)
 
-  spec before = @bulbs
-  for id in @first_living..@bulbs.size {
-    // The claim holds of the bulbs so far.
-    invariant day_rules.has_ended_ripe_growth(before, @bulbs, @today, id)
+  spec before = bulbs
+  for id in first_living..bulbs.size {
+    // The claims hold of the bulbs so far.
+    invariant rules.are_sound(bulbs)
+    invariant day_rules.has_ended_ripe_growth(before, bulbs, today, id)
 
-    if @bulbs[id].is_ripe(@today) { @replace_by_daughters(id) }
+    if bulbs[id].is_ripe(today) { replace_by_daughters(edit bulbs, id) }
   }
 }
 
@@ -391,19 +410,21 @@ fn canopy_of(bulbs: [Bulb], first_living: BulbId) -> Canopy {
 }
 
 // Ends the life of a bulb that's in leaf. This is the only place where daughters are made.
-fn Garden.replace_by_daughters(edit self, id: BulbId) {
-  require @bulbs[id].stage is :in_leaf
+fn replace_by_daughters(edit bulbs: List<Bulb>, id: BulbId) {
+  require bulbs[id].stage is :in_leaf
+  proved require rules.are_sound(bulbs)
+  claim rules.are_sound(bulbs)
 
-  mother = @bulbs[id]
+  mother = bulbs[id]
   daughters = mother.daughter_weights().map(weight => mother.daughter(id, weight))
-  @bulbs[id] = Bulb {
+  bulbs[id] = Bulb {
     ..mother,
     stage: :spent,
-    first_daughter: @bulbs.size,
+    first_daughter: bulbs.size,
     daughter_count: daughters.size,
   }
 
-  @bulbs.append(daughters)
+  bulbs.append(daughters)
 }
 
 // Returns the flowers that opened in a year, earliest first, and by number within a day.

@@ -18,6 +18,14 @@ proof fn more_offsets_leave_less(food: Int, fewer: Int, more: Int) {
   if fewer < more { more_offsets_leave_less(food, fewer, more - 1) }
 }
 
+pub proof fn only_one_count_is_due(one: Int, other: Int, food: Int, variety: Variety, depth: Int) {
+  require are_daughters_due(one, food, variety, depth)
+  claim are_daughters_due(other, food, variety, depth) == (other == one)
+
+  if food >= 0 and 0 <= one < other { more_offsets_leave_less(food, one, other - 1) }
+  if food >= 0 and 0 <= other < one { more_offsets_leave_less(food, other, one - 1) }
+}
+
 // Each large daughter of the poorer mother has a large one in the same place among the richer's.
 proof fn keeps_a_large_share(
   less: Int,
