@@ -3,6 +3,7 @@
 
 import time { Date }
 import ./bulb { Bulb, Stage }
+import ./food_rules
 import ./rules
 import ./weather { Weather }
 
@@ -133,6 +134,28 @@ spec fn is_ripe(bulb: Bulb, today: Date) -> Bool {
 pub spec fn has_had_its_weather(before: Bulb, after: Bulb, today: Date, weather: Weather) -> Bool {
   by_evening = if is_ripe(after, today) { Bulb { ..after, stage: :spent } } else { after }
   is_a_day_older(before, by_evening, today, weather)
+}
+
+// Just the first `done` bulbs have had the day's weather, in the shade of that morning.
+pub spec fn have_had_their_weather(
+  before: [Bulb],
+  after: [Bulb],
+  today: Date,
+  weather: Weather,
+  done: Int,
+) -> Bool {
+  before.size == after.size and every id, bulb in before {
+    if id < done {
+      rules.is_sound_change(bulb, after[id])
+        and has_had_its_weather(bulb, after[id], today, weather)
+        and dates_its_bloom(bulb, after[id], today)
+        and after[id].earnings == bulb.earnings + food_rules.earned(before, bulb, weather)
+        and 0 <= after[id].earnings - bulb.earnings <= food_rules.most_earned(bulb, weather)
+        and (after[id].stage is not :spent or bulb.stage is :spent)
+    } else {
+      after[id] == bulb
+    }
+  }
 }
 
 // Among the first `done` bulbs, just those that were ripe have died down.

@@ -5,11 +5,17 @@
 // tomorrow, or a garden could load once and not again. They state the growth figures again on
 // purpose. If those change, saves from before still have to load.
 
+part proofs/limits
+
 import time { Date }
 import ./bulb { Bulb }
+import ./day_rules
+import ./food_rules
 import ./rules
 import ./save_rules
+import ./spot { Area }
 import ./variety { Milligrams, max_bought_weight }
+import ./weather { Weather }
 
 // In tenths of a degree-day. The slowest bulb to sprout is 100 cm deep and short of cold.
 const max_daily_warmth = 600

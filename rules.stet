@@ -63,7 +63,7 @@ pub spec fn comes_before_her_daughters(bulbs: [Bulb], id: BulbId) -> Bool {
 pub spec fn is_new(bulb: Bulb) -> Bool {
   bulb.reserves == bulb.weight
     and (bulb.earnings, bulb.cold_days, bulb.warmth) == (0, 0, 0)
-    and (bulb.leaves, bulb.leaf_area, bulb.daughter_count) == (0, 0, 0)
+    and (bulb.leaves, bulb.leaf_area, bulb.first_daughter, bulb.daughter_count) == (0, 0, 0, 0)
     and bulb.flower is :undecided
     and bulb.bloom is none
 }

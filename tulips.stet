@@ -44,6 +44,9 @@ pub type Garden {
   claim every id in 0..@bulbs.size { rules.passes_on_her_food(@bulbs, id) }
   claim every id in 0..@bulbs.size { rules.has_her_share(@bulbs, id) }
   claim every id in 0..@bulbs.size { rules.has_a_fair_weight(@bulbs, id) }
+  // **Loading.** Growth never takes a garden outside what `load` accepts.
+  claim every bulb in @bulbs { limits.allow(bulb, @today) }
+  claim every id in 0..@bulbs.size { save_rules.follows_her_mother(@bulbs, id, @today) }
 
 // **More food** never gives a mother fewer daughters that are large enough to flower. This compares
 // any two mothers in any two gardens, whether they died down or were lifted in leaf.
@@ -276,11 +279,14 @@ fn Garden.end_growth_in(edit self, area: Area) {
   for id in @first_living..@bulbs.size {
     // The claim holds of the bulbs so far.
     invariant rules.has_ended_growth(before, @bulbs, area, id)
+    invariant rules.are_sound(@bulbs)
 
     if @bulbs[id].stage is :in_leaf and @bulbs[id].lies_in(area) {
       replace_by_daughters(edit @bulbs, id)
     }
   }
+
+  proof limits.lifting_keeps_all_within(before, @bulbs, @today, area)
 }
 
 fn Garden.dig_up(edit self, area: Area) -> Harvest {
@@ -355,9 +361,10 @@ export fn Garden.pass_day(edit self, weather: Weather) fails Problem {
 
   if not weather.is_valid() { fail :bad_weather }
   tomorrow = @today.plus_days(1) else fail :calendar_ended
-  canopy = canopy_of(@bulbs, @first_living)
-  for id in @first_living..@bulbs.size { @bulbs[id].pass_day(@today, weather, canopy) }
+  spec morning = @bulbs
+  pass_weather(edit @bulbs, @first_living, @today, weather)
   end_ripe_growth(edit @bulbs, @first_living, @today)
+  proof limits.a_day_keeps_all_within(morning, @bulbs, @today, tomorrow, weather)
   @today = tomorrow
   @skip_the_dead()
 }
@@ -366,8 +373,24 @@ fn Garden.skip_the_dead(edit self) {
   while @first_living < @bulbs.size and not @bulbs[@first_living].is_alive() { @first_living += 1 }
 }
 
-// In the middle of a day the records fit neither today's date nor tomorrow's, so this can't be
-// given the Garden.
+// In the middle of a day the records fit neither today's date nor tomorrow's, so its two halves
+// can't be given the Garden.
+fn pass_weather(edit bulbs: List<Bulb>, first_living: BulbId, today: Date, weather: Weather) {
+  proved require rules.has_none_alive_before(bulbs, first_living), rules.are_sound(bulbs)
+  proved require weather.is_valid()
+  claim rules.are_sound(bulbs)
+  claim day_rules.have_had_their_weather(old bulbs, bulbs, today, weather, bulbs.size)
+
+  spec before = bulbs
+  canopy = canopy_of(bulbs, first_living)
+  for id in first_living..bulbs.size {
+    // The claim holds of the bulbs so far.
+    invariant day_rules.have_had_their_weather(before, bulbs, today, weather, id)
+
+    bulbs[id].pass_day(today, weather, canopy)
+  }
+}
+
 fn end_ripe_growth(edit bulbs: List<Bulb>, first_living: BulbId, today: Date) {
   proved require rules.has_none_alive_before(bulbs, first_living), rules.are_sound(bulbs)
   claim rules.are_sound(bulbs)

@@ -2,7 +2,7 @@
 
 part of rules
 
-proof fn more_food_leaves_more(less: Int, more: Int, offsets: Int) {
+pub proof fn more_food_leaves_more(less: Int, more: Int, offsets: Int) {
   require 0 <= less <= more
   decreases max(offsets, 0)
   claim 0 <= left_after(less, offsets) <= left_after(more, offsets) <= more

@@ -64,3 +64,19 @@ proof fn points_with_one_more(bulbs: [Bulb], bulb: Bulb, spot: Spot, x: Int, fro
 
   if from < to { points_with_one_more(bulbs, bulb, spot, x, from, to - 1) }
 }
+
+pub proof fn a_plant_shades_itself(bulbs: [Bulb], id: Int, spot: Spot) {
+  require every bulb in bulbs { bulb.leaf_area >= 0 }
+  decreases bulbs.size
+  claim shade_over(bulbs, spot) >= 0
+  claim if bulbs.get(id) is some(bulb) and bulb.stage is :in_leaf and bulb.spot == spot {
+    shade_over(bulbs, spot) >= bulb.leaf_area
+  }
+
+  if bulbs.is_empty() {
+    the_dead_cast_no_shade(bulbs)
+  } else {
+    a_plant_shades_itself(bulbs[..bulbs.size - 1], id, spot)
+    shade_of_one_more(bulbs, bulbs.size - 1)
+  }
+}
