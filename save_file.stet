@@ -3,8 +3,9 @@
 
 import codec
 import crc
-import time { Date }
+import time { Date, date_text, parsed_date }
 import ./bulb { Bulb, BulbId, Flower, Stage }
+import ./form_rules
 import ./problem { Problem }
 import ./spot { Spot }
 import ./variety { Variety }
@@ -13,14 +14,23 @@ const first_line = "tulip garden 1"
 const columns = "bulb,tag,flowering_weight,cold_needed,warmth_to_bloom,max_offsets,mother,first_daughter,daughter_count,weight,reserves,earnings,x,y,depth,stage,flower,bloom,cold_days,warmth,leaves,leaf_area"
 
 pub fn write(today: Date, bulbs: [Bulb]) -> Text {
+  claim result == form_rules.save_of(today, bulbs)
+
   var text = "{first_line}\n{today}\n{columns}\n"
-  for id, bulb in bulbs { text.add("{line_of(id, bulb)}\n") }
+  for id, bulb in bulbs {
+    invariant text == form_rules.body_of(today, bulbs[..id])
+
+    text.add("{line_of(id, bulb)}\n")
+  }
+
   checksum = codec.hex(crc.crc32(0, text).be_bytes())
   text.add("end {checksum}\n")
   text
 }
 
 fn line_of(id: BulbId, bulb: Bulb) -> Text {
+  claim result == form_rules.line_of(id, bulb)
+
   fields: List<Text> = [
     "{id}",
     "{bulb.variety.tag}",
@@ -46,15 +56,35 @@ fn line_of(id: BulbId, bulb: Bulb) -> Text {
     "{bulb.leaf_area}",
   ]
 
+  prove fields == form_rules.fields_of(id, bulb)
   fields.join(",")
 }
 
 fn number_or_empty(value: Int?) -> Text {
+  claim result == form_rules.optional_number(value)
+
   if value is some(number) { "{number}" } else { "" }
 }
 
 // Returns the date and the records in a save, whether or not any garden could have them.
 pub fn read(bytes: [u8]) -> (Date, List<Bulb>) fails Problem {
+  claim if succeeds { bytes == form_rules.save_of(result.0, result.1) }
+  claim every today: Date {
+    every bulbs: List<Bulb> {
+      if bytes == form_rules.save_of(today, bulbs) { succeeds and result == (today, bulbs) }
+    }
+  }
+
+  prove every today: Date {
+    every bulbs: List<Bulb> {
+      if bytes == form_rules.save_of(today, bulbs) {
+        form_rules.are_lines_of(bytes.parts('\n'), today, bulbs)
+      }
+    }
+  } by {
+    form_rules.save_splits(today, bulbs)
+  }
+
   check_version(bytes)
   (today, bulbs) = parse(bytes) else fail :damaged_save
 
@@ -66,6 +96,9 @@ pub fn read(bytes: [u8]) -> (Date, List<Bulb>) fails Problem {
 
 // The version isn't read as an Int, since one that's too large for that is still newer.
 fn check_version(bytes: [u8]) fails Problem {
+  claim never panics
+  claim if bytes.parts('\n').size > 1 and bytes.parts('\n')[0] == "tulip garden 1" { succeeds }
+
   (line, rest) = bytes.cut('\n')
   version = line.strip_prefix("tulip garden ") else fail :not_a_save
   is_number = version.first() is some('1'..='9') and version.all(byte => byte.is_digit())
@@ -74,11 +107,36 @@ fn check_version(bytes: [u8]) fails Problem {
 }
 
 fn parse(bytes: [u8]) -> (Date, List<Bulb>)? {
+  spec all = bytes.parts('\n')
+  claim every date: Date {
+    every saved: List<Bulb> {
+      if form_rules.are_lines_of(all, date, saved) { result == (date, saved) }
+    }
+  }
+
   var lines = bytes.split('\n'), bulbs = List<Bulb>()
   _first_line = try lines.next()
+  prove every date: Date { parsed_date(date_text(date)) == date } by {
+    time.date_text_round_trip(date, "")
+  }
+
   today = try Date.parse(try lines.next())
   _columns = try lines.next()
   while lines.next() is some(line) {
+    invariant lines.remaining() == all[bulbs.size + 3..]
+    invariant every saved: List<Bulb> {
+      if form_rules.are_lines_of(all, today, saved) { bulbs.is_prefix_of(saved) }
+    }
+
+    prove every bulb: Bulb {
+      if line == form_rules.line_of(bulbs.size, bulb) {
+        form_rules.show(line.parts(','), bulb) and not line.starts_with("end ")
+      }
+    } by {
+      form_rules.line_splits(bulbs.size, bulb)
+      form_rules.line_shows_its_bulb(bulbs.size, bulb)
+    }
+
     if line.starts_with("end ") { break }
     bulbs.push(try parse_bulb(line))
   }
@@ -87,6 +145,11 @@ fn parse(bytes: [u8]) -> (Date, List<Bulb>)? {
 }
 
 fn parse_bulb(line: [u8]) -> Bulb? {
+  claim never panics
+  claim every bulb: Bulb {
+    if form_rules.show(line.parts(','), bulb) { result == bulb }
+  }
+
   // They're counted first, since a list of a huge line's fields could use up the memory.
   if line.split(',').count() != 22 { return none }
   fields = line.split(',').list()

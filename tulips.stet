@@ -8,6 +8,7 @@ import ./day_rules
 import ./family { Relative }
 import ./family_rules
 import ./food_rules
+import ./form_rules
 import ./limits
 import ./lineage
 import ./problem { Problem }
@@ -63,6 +64,22 @@ pub proof fn more_food_costs_no_flower(
   rules.compare_daughters(poor.bulbs, poor_id, rich.bulbs, rich_id)
 }
 
+// **Every garden** loads from its save, with the same date and the same records.
+pub proof fn every_garden_loads_again(garden: Garden) {
+  claim Garden.load(garden.save()).today == garden.today
+  claim Garden.load(garden.save()).bulbs == garden.bulbs
+}
+
+// **Damage.** A save that's cut short, added to, or changed in any one byte doesn't load.
+pub proof fn no_damaged_save_loads(garden: Garden, bytes: [u8]) {
+  require form_rules.is_damaged_copy(bytes, form_rules.save_of(garden.today, garden.bulbs))
+  claim Garden.load(bytes) fails _
+
+  if Garden.load(bytes) returns other {
+    form_rules.no_save_is_a_damaged_copy(garden.today, garden.bulbs, other.today, other.bulbs)
+  }
+}
+
 pub data Bloom { bulb: BulbId, date: Date }
 
 // The bulbs from one lifting, with each pile in order of number. They're sorted by weight alone.
@@ -87,12 +104,19 @@ export fn Garden.new(year: Int, month: Int, day: Int) -> Garden fails Problem {
 }
 
 // Returns the garden as lines of ASCII text, for the caller to store.
-export fn Garden.save(self) -> Text { save_file.write(@today, @bulbs) }
+export fn Garden.save(self) -> Text {
+  // **Saving.**
+  claim result == form_rules.save_of(@today, @bulbs)
+
+  save_file.write(@today, @bulbs)
+}
 
 // Makes a new garden from a save. It takes any bytes, and refuses those that aren't a save, are of
 // a newer version, are damaged, or have records that no garden could have.
 export fn Garden.load(bytes: [u8]) -> Garden fails Problem {
   // **Loading.**
+  claim never panics
+  claim if succeeds { bytes == form_rules.save_of(result.today, result.bulbs) }
   claim if save_file.read(bytes) fails problem { fails problem }
   claim if save_file.read(bytes) returns saved {
     if save_rules.could_be_a_garden(saved.0, saved.1) {
