@@ -8,6 +8,7 @@ import ./food_rules
 import ./light
 import ./problem { Problem }
 import ./rules
+import ./save_rules
 import ./spot { Area, Spot }
 import ./variety { Milligrams, Variety }
 import ./weather { Weather, is_cold, is_last_day_of_spring, season_of }
@@ -102,6 +103,8 @@ fn Bulb.has_had_its_cold(self) -> Bool { @cold_days >= @variety.cold_days }
 
 pub fn Bulb.pass_day(edit self, today: Date, weather: Weather, canopy: Canopy) {
   proved require weather.is_valid(), rules.flowers_by_the_rule(self), rules.has_sound_stores(self)
+  proved require save_rules.has_sane_values(self, today), rules.is_planted_if_in_leaf(self)
+  claim never panics except [Canopy.shade_at, canopy.Clump.shade_on]
   claim rules.is_sound_change(old self, self)
   claim day_rules.has_had_its_weather(old self, self, today, weather)
   claim day_rules.dates_its_bloom(old self, self, today)
@@ -125,7 +128,8 @@ pub fn Bulb.pass_day(edit self, today: Date, weather: Weather, canopy: Canopy) {
   }
 }
 
-fn Bulb.wait(edit self, today: Date, weather: Weather) {
+// The steps of a day are inline so that `pass_day` can prove that none of them overflows.
+inline fn Bulb.wait(edit self, today: Date, weather: Weather) {
   season = season_of(today)
   if @stage is :resting and season is :winter { @stage = :waiting }
 
@@ -140,7 +144,7 @@ fn Bulb.wait(edit self, today: Date, weather: Weather) {
   if @stage is :waiting and is_last_day_of_spring(today) { @stage = :missed_spring }
 }
 
-fn Bulb.push_shoot(edit self, depth: Int, weather: Weather) {
+inline fn Bulb.push_shoot(edit self, depth: Int, weather: Weather) {
   @warmth += weather.warmth()
 
   // A bulb that's short of cold is slow to start, which gives it more time to get some.
@@ -149,7 +153,7 @@ fn Bulb.push_shoot(edit self, depth: Int, weather: Weather) {
 }
 
 // Spends the reserves on a shoot, then half of the rest on leaves, and half again on any flower.
-fn Bulb.sprout(edit self, depth: Int) {
+inline fn Bulb.sprout(edit self, depth: Int) {
   shoot_cost = depth * shoot_cost_per_cm
   if shoot_cost >= @reserves {
     (@stage, @reserves) = (:too_deep, 0)
@@ -175,19 +179,19 @@ table flower_for(is_large_enough: Bool, has_had_its_cold: Bool) -> Flower {
   true  | true  => :bud
 }
 
-fn Bulb.earn(edit self, weather: Weather, canopy: Canopy) {
+inline fn Bulb.earn(edit self, weather: Weather, canopy: Canopy) {
   food = light.food_made(@leaf_area, canopy.shade_at(@planted_spot()), weather)
   seed = if @flower is :seed_pod { food / 3 } else { 0 }
   @earnings += food - seed
 }
 
-fn Bulb.develop_flower(edit self, today: Date, weather: Weather) {
+inline fn Bulb.develop_flower(edit self, today: Date, weather: Weather) {
   @warmth += weather.warmth()
   if @flower is :bud and @is_past_bloom_by(0) { (@flower, @bloom) = (:open, today) }
   if @flower is :open and @is_past_bloom_by(warmth_to_petal_fall) { @flower = :seed_pod }
 }
 
-fn Bulb.is_past_bloom_by(self, degree_days: Int) -> Bool {
+inline fn Bulb.is_past_bloom_by(self, degree_days: Int) -> Bool {
   @warmth >= (@variety.warmth_to_bloom + degree_days) * 10
 }
 

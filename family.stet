@@ -19,11 +19,13 @@ pub fn tree(bulbs: [Bulb], root: BulbId) -> List<Relative> {
   claim family_rules.has_true_generations(bulbs, root, result)
   claim family_rules.is_in_drawing_order(bulbs, root, result)
   claim terminates
+  claim never panics
 
   var relatives = List<Relative>()
   var pending: List<Relative> = [Relative { bulb: root, generation: 0 }]
   while pending.pop() is some(relative) {
     invariant family_rules.has_true_generations(bulbs, root, pending)
+    invariant every next in pending { 0 <= next.generation <= next.bulb }
     invariant family_rules.misses_none(bulbs, root, relatives, pending)
 
     // The stack holds the relatives in the reverse of the order in which they're due.

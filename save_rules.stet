@@ -30,6 +30,13 @@ pub spec fn has_sane_values(bulb: Bulb, today: Date) -> Bool {
     and 0 <= bulb.leaf_area <= 2 * bulb.weight
 }
 
+// Working out whether it's ripe, and what daughters it leaves, overflows nothing.
+pub spec fn can_be_divided(bulb: Bulb) -> Bool {
+  bulb.reserves + bulb.earnings <= 3_000_000
+    and (bulb.spot?.depth else 1) <= 100
+    and bulb.variety.warmth_to_bloom <= 1000
+}
+
 // A daughter is at rest until the September after her mother's bloom, and can't sprout, die or
 // bloom until the next year.
 pub spec fn follows_her_mother(bulbs: [Bulb], id: BulbId, today: Date) -> Bool {

@@ -105,6 +105,8 @@ export fn Garden.new(year: Int, month: Int, day: Int) -> Garden fails Problem {
 
 // Returns the garden as lines of ASCII text, for the caller to store.
 export fn Garden.save(self) -> Text {
+  claim never panics
+
   // **Saving.**
   claim result == form_rules.save_of(@today, @bulbs)
 
@@ -136,6 +138,7 @@ export fn Garden.load(bytes: [u8]) -> Garden fails Problem {
 
 // Returns a second garden in the same state. Nothing that's done to one affects the other.
 export fn Garden.copy(self) -> Garden {
+  claim never panics
   claim identical(result, self)
 
   self
@@ -157,6 +160,7 @@ export fn Garden.records(self) -> [Bulb] {
 
 // Returns a copy of one bulb's record.
 export fn Garden.record(self, id: BulbId) -> Bulb fails Problem {
+  claim never panics
   claim if 0 <= id < @bulbs.size { succeeds and result == @bulbs[id] } else { fails :unknown_bulb }
 
   @bulbs.get(id) else fail :unknown_bulb
@@ -165,6 +169,7 @@ export fn Garden.record(self, id: BulbId) -> Bulb fails Problem {
 // Puts a new bulb in the shed, and returns its number. One that's bought from 1 May to 31 August
 // rests until 1 September. Any other is awake, and has to sprout by the coming 31 May.
 export fn Garden.buy(edit self, variety: Variety, weight: Milligrams) -> BulbId fails Problem {
+  claim never panics
   claim rules.keeps_records(old @bulbs, @bulbs)
   claim @today == old @today and rules.gains_no_cold_or_food(old @bulbs, @bulbs)
   claim if fails { identical(self, old self) }
@@ -192,6 +197,7 @@ export fn Garden.buy(edit self, variety: Variety, weight: Milligrams) -> BulbId 
 
 // Plants a bulb from the shed. Several bulbs may share a spot.
 export fn Garden.plant(edit self, id: BulbId, spot: Spot) fails Problem {
+  claim never panics
   claim rules.keeps_records(old @bulbs, @bulbs)
   claim @today == old @today and rules.gains_no_cold_or_food(old @bulbs, @bulbs)
   claim rules.adds_only_daughters(old @bulbs, @bulbs)
@@ -215,6 +221,7 @@ export fn Garden.plant(edit self, id: BulbId, spot: Spot) fails Problem {
 // Cuts off a bud, a flower or a seed pod, which saves the food that would have gone to seed. A bud
 // that's cut never gets a bloom date.
 export fn Garden.cut_flower(edit self, id: BulbId) fails Problem {
+  claim never panics
   claim rules.keeps_records(old @bulbs, @bulbs)
   claim @today == old @today and rules.gains_no_cold_or_food(old @bulbs, @bulbs)
   claim rules.adds_only_daughters(old @bulbs, @bulbs)
@@ -235,6 +242,7 @@ export fn Garden.cut_flower(edit self, id: BulbId) fails Problem {
 // Cuts off one or more leaves, as a long stem for the vase does. A flowering plant has four, and
 // any other has one.
 export fn Garden.cut_leaves(edit self, id: BulbId, count: Int) fails Problem {
+  claim never panics
   claim rules.keeps_records(old @bulbs, @bulbs)
   claim @today == old @today and rules.gains_no_cold_or_food(old @bulbs, @bulbs)
   claim rules.adds_only_daughters(old @bulbs, @bulbs)
@@ -255,6 +263,7 @@ export fn Garden.cut_leaves(edit self, id: BulbId, count: Int) fails Problem {
 // Digs up every living bulb in an area, sorts them, and puts them in the shed. A plant that's still
 // in leaf stops earning, and yields the daughters that it can afford so far.
 export fn Garden.lift(edit self, area: Area) -> Harvest fails Problem {
+  claim never panics
   claim rules.keeps_records(old @bulbs, @bulbs)
   claim @today == old @today and rules.gains_no_cold_or_food(old @bulbs, @bulbs)
   claim rules.adds_only_daughters(old @bulbs, @bulbs)
@@ -334,6 +343,8 @@ fn Garden.dig_up(edit self, area: Area) -> Harvest {
 
 // Takes every bulb through today's weather, and moves on to tomorrow.
 export fn Garden.pass_day(edit self, weather: Weather) fails Problem {
+  // These add up shade, which would take billions of plants in one place to overflow.
+  claim never panics except [Canopy.add, Canopy.shade_at, canopy.Clump.shade_on]
   claim rules.keeps_records(old @bulbs, @bulbs)
   claim rules.adds_only_daughters(old @bulbs, @bulbs)
   claim if fails { identical(self, old self) }
@@ -401,7 +412,9 @@ fn Garden.skip_the_dead(edit self) {
 // can't be given the Garden.
 fn pass_weather(edit bulbs: List<Bulb>, first_living: BulbId, today: Date, weather: Weather) {
   proved require rules.has_none_alive_before(bulbs, first_living), rules.are_sound(bulbs)
-  proved require weather.is_valid()
+  proved require weather.is_valid(), every bulb in bulbs { save_rules.has_sane_values(bulb, today) }
+  claim never panics except [Canopy.add, Canopy.shade_at, canopy.Clump.shade_on]
+  claim every bulb in bulbs { save_rules.can_be_divided(bulb) }
   claim rules.are_sound(bulbs)
   claim day_rules.have_had_their_weather(old bulbs, bulbs, today, weather, bulbs.size)
 
@@ -417,6 +430,8 @@ fn pass_weather(edit bulbs: List<Bulb>, first_living: BulbId, today: Date, weath
 
 fn end_ripe_growth(edit bulbs: List<Bulb>, first_living: BulbId, today: Date) {
   proved require rules.has_none_alive_before(bulbs, first_living), rules.are_sound(bulbs)
+  proved require every bulb in bulbs { save_rules.can_be_divided(bulb) }
+  claim never panics
   claim rules.are_sound(bulbs)
   claim day_rules.has_ended_ripe_growth(old bulbs, bulbs, today, old bulbs.size)
 
@@ -432,6 +447,11 @@ fn end_ripe_growth(edit bulbs: List<Bulb>, first_living: BulbId, today: Date) {
 
 fn canopy_of(bulbs: [Bulb], first_living: BulbId) -> Canopy {
   proved require rules.has_none_alive_before(bulbs, first_living)
+  proved require every bulb in bulbs {
+    rules.is_planted_if_in_leaf(bulb) and Size.of(bulb.leaf_area) is not none
+  }
+
+  claim never panics except [Canopy.add]
   claim every spot: Spot {
     result.shade_over(spot) == food_rules.shade_over(bulbs, spot)
   }
@@ -459,7 +479,8 @@ fn canopy_of(bulbs: [Bulb], first_living: BulbId) -> Canopy {
 // Ends the life of a bulb that's in leaf. This is the only place where daughters are made.
 fn replace_by_daughters(edit bulbs: List<Bulb>, id: BulbId) {
   require bulbs[id].stage is :in_leaf
-  proved require rules.are_sound(bulbs)
+  proved require rules.are_sound(bulbs), save_rules.can_be_divided(bulbs[id])
+  claim never panics
   claim rules.are_sound(bulbs)
 
   mother = bulbs[id]
@@ -476,6 +497,8 @@ fn replace_by_daughters(edit bulbs: List<Bulb>, id: BulbId) {
 
 // Returns the flowers that opened in a year, earliest first, and by number within a day.
 export fn Garden.blooms(self, year: Int) -> List<Bloom> {
+  claim never panics
+
   // **Flowering.**
   claim every bloom in result {
     @bulbs.get(bloom.bulb) is some(bulb)
@@ -513,6 +536,7 @@ export fn Garden.blooms(self, year: Int) -> List<Bloom> {
 // Returns a bulb and all of its descendants, living or not. Each is followed by its replacement's
 // family and then by each offset's, so indenting by generation draws the tree.
 export fn Garden.family_tree(self, id: BulbId) -> List<Relative> fails Problem {
+  claim never panics
   claim if 0 <= id < @bulbs.size { succeeds } else { fails :unknown_bulb }
 
   // **Family trees.**
