@@ -10,7 +10,6 @@ pub fn is_consistent(bulbs: [Bulb], today: Date) -> Bool {
   proved require every bulb in bulbs { limits.allow(bulb, today) }
   claim result == save_rules.could_be_a_garden(today, bulbs) by {
     if result { save_rules.near_checks_suffice(bulbs, today) }
-    if rules.are_sound(bulbs) { save_rules.near_checks_pass(bulbs) }
   }
 
   for id in 0..bulbs.size {

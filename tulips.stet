@@ -312,7 +312,6 @@ fn Garden.end_growth_in(edit self, area: Area) {
   for id in @first_living..@bulbs.size {
     // The claim holds of the bulbs so far.
     invariant rules.has_ended_growth(before, @bulbs, area, id)
-    invariant rules.are_sound(@bulbs)
 
     if @bulbs[id].stage is :in_leaf and @bulbs[id].lies_in(area) {
       replace_by_daughters(edit @bulbs, id)

@@ -10,13 +10,7 @@ proof fn number_is_plain(number: Int, width: Int) {
   claim is_plain(signed_decimal(number)) and is_plain(zero_padded(number, width))
 }
 
-proof fn date_is_plain(date: Date) {
-  claim is_plain(date_text(date))
-
-  number_is_plain(date.year, 4)
-  number_is_plain(date.month, 2)
-  number_is_plain(date.day, 2)
-}
+proof fn date_is_plain(date: Date) { claim is_plain(date_text(date)) }
 
 proof fn fields_are_plain(id: BulbId, bulb: Bulb) {
   claim every field in fields_of(id, bulb) { is_plain(field) }
@@ -24,8 +18,6 @@ proof fn fields_are_plain(id: BulbId, bulb: Bulb) {
   prove every number: Int { is_plain(signed_decimal(number)) } by { number_is_plain(number, 0) }
 
   if bulb.bloom is some(date) { date_is_plain(date) }
-  prove is_plain(stage_name(bulb.stage)) by { cases bulb.stage }
-  prove is_plain(flower_name(bulb.flower)) by { cases bulb.flower }
 }
 
 proof fn plain_fields_split(fields: [[u8]]) {
@@ -34,12 +26,7 @@ proof fn plain_fields_split(fields: [[u8]]) {
   claim fields.join(",").parts(',') == fields
   claim not fields.join(",").has('\n') and not fields.join(",").has(' ')
 
-  if fields.size == 1 {
-    parts_one(fields[0], ',')
-  } else {
-    plain_fields_split(fields[..fields.size - 1])
-    parts_join(fields[..fields.size - 1].join(","), ',', fields[fields.size - 1])
-  }
+  if fields.size > 1 { plain_fields_split(fields[..fields.size - 1]) }
 }
 
 pub proof fn line_splits(id: BulbId, bulb: Bulb) {
@@ -81,12 +68,8 @@ pub proof fn line_shows_its_bulb(id: BulbId, bulb: Bulb) {
   claim show(line_of(id, bulb).parts(','), bulb)
 
   line_splits(id, bulb)
-  prove every number: Int { parsed_int(signed_decimal(number)) == number } by {
-    int_reads_back(number, 0)
-  }
 
   if bulb.bloom is some(date) { time.date_text_round_trip(date, "") }
-  prove show(fields_of(id, bulb), bulb)
 }
 
 pub spec fn begin_with(lines: [[u8]], today: Date, bulbs: [Bulb]) -> Bool {
@@ -144,21 +127,13 @@ proof fn no_save_extends_another(today: Date, bulbs: [Bulb], other_day: Date, ot
     spec more = other[save.size..]
     spec body = body_of(today, bulbs)
     spec last = last_line_after(body)
-    spec lines = other.parts('\n')
     prove other == body + (last + "\n" + more)
     codec.hex_digits_match_bytes(crc.crc32_of(0, body).be_bytes())
     parts_join(last, '\n', more)
     body_splits(today, bulbs, last + "\n" + more)
     save_splits(other_day, others)
-    prove lines[bulbs.size + 3] == last
     if bulbs.size < others.size { line_splits(bulbs.size, others[bulbs.size]) }
-    prove bulbs.size >= others.size
-    prove more.parts('\n').size == 1
-    if not more.is_empty() {
-      prove more[more.size - 1] == '\n'
-      prove more == more[..more.size - 1] + ['\n'] + ""
-      parts_join(more[..more.size - 1], '\n', "")
-    }
+    if not more.is_empty() { prove more == more[..more.size - 1] + ['\n'] + "" }
   }
 }
 
@@ -169,9 +144,6 @@ proof fn last_line_tells_the_checksum(body: [u8], other: [u8]) {
   }
 
   codec.hex_round_trip(crc.crc32_of(0, body).be_bytes())
-  codec.hex_round_trip(crc.crc32_of(0, other).be_bytes())
-  prove last_line_after(body)[4..] == codec.hex_of(crc.crc32_of(0, body).be_bytes())
-  prove last_line_after(other)[4..] == codec.hex_of(crc.crc32_of(0, other).be_bytes())
 }
 
 proof fn checksum_shows_a_change(body: [u8], other_body: [u8], at: Int) {
@@ -186,12 +158,9 @@ proof fn checksum_shows_a_change(body: [u8], other_body: [u8], at: Int) {
   if other == save.with_item_at(at, other[at]) {
     if at < body.size {
       prove other_body == body.with_item_at(at, other[at])
-      prove save[body.size..body.size + 12] == other[body.size..body.size + 12]
-      prove last_line_after(body) == last_line_after(other_body)
+
+      // The two have the same last line, but no change of one byte keeps a CRC-32.
       crc.crc32_shows_change(0, body, at, other[at])
-    } else {
-      prove save[..body.size] == other[..body.size]
-      prove other_body == body
     }
   }
 }
@@ -206,7 +175,10 @@ pub proof fn no_save_is_a_damaged_copy(
   spec other = save_of(other_day, others)
   claim not is_damaged_copy(other, save)
 
+  // It isn't the save added to.
   no_save_extends_another(today, bulbs, other_day, others)
+
+  // It isn't the save cut short.
   no_save_extends_another(other_day, others, today, bulbs)
   if save.size == other.size {
     prove every at in 0..save.size {

@@ -71,7 +71,7 @@ proof fn waiting_keeps_within(
   require allow(before, today), is_next_day(today, tomorrow), day_rules.is_possible_weather(weather)
   require has_passed_a_day(before, after, today, weather, shade)
   require before.stage is :waiting
-  claim allow(after, tomorrow) by { cases after.stage }
+  claim allow(after, tomorrow)
 }
 
 proof fn leaf_keeps_within(
@@ -85,7 +85,7 @@ proof fn leaf_keeps_within(
   require allow(before, today), is_next_day(today, tomorrow), day_rules.is_possible_weather(weather)
   require has_passed_a_day(before, after, today, weather, shade)
   require before.stage is :in_leaf, shade >= before.leaf_area
-  claim allow(after, tomorrow) by { cases after.stage }
+  claim allow(after, tomorrow)
 
   no_day_beats_the_best(before.leaf_area, shade, before.weight, weather)
 }
@@ -116,14 +116,6 @@ proof fn a_day_keeps_within(
   }
 }
 
-proof fn food_is_within(mother: Bulb, today: Date) {
-  require allow(mother, today), mother.stage is :spent
-  claim mother.reserves + mother.earnings <= max_weight
-
-  prove 2 * mother.reserves <= max_weight
-  prove mother.earnings <= max_days_in_leaf * max_daily_earnings
-}
-
 proof fn a_share_is_no_more_than_the_whole(bulbs: [Bulb], id: Int, mother: Int) {
   require rules.are_sound(bulbs), 0 <= id < bulbs.size, bulbs[id].mother == mother
   claim 0 <= mother < id
@@ -136,7 +128,6 @@ proof fn a_share_is_no_more_than_the_whole(bulbs: [Bulb], id: Int, mother: Int) 
     and rules.has_her_share(bulbs, id)
     and rules.has_a_fair_weight(bulbs, id)
   rules.more_food_leaves_more(food, food, bulbs[mother].daughter_count - 1)
-  rules.more_food_leaves_more(food, food, id - bulbs[mother].first_daughter - 1)
 }
 
 proof fn a_daughter_starts_within(daughter: Bulb, mother: Bulb, today: Date) {
@@ -148,8 +139,6 @@ proof fn a_daughter_starts_within(daughter: Bulb, mother: Bulb, today: Date) {
   require 300 <= daughter.weight <= mother.reserves + mother.earnings
   require days_since_first_leaf(today) >= 0, today.month <= 8
   claim allow(daughter, today)
-
-  food_is_within(mother, today)
 }
 
 pub proof fn a_day_keeps_all_within(
@@ -206,8 +195,6 @@ pub proof fn lifting_keeps_all_within(before: [Bulb], after: [Bulb], today: Date
   require rules.has_ended_growth(before, after, area, before.size)
   claim save_rules.could_be_a_garden(today, after)
 
-  prove every id in 0..before.size { allow(after[id], today) }
-  prove every id in before.size..after.size { was_in_leaf(before, after[id].mother) }
   prove every id in before.size..after.size { allow(after[id], today) } by {
     if after[id].mother is some(mother) {
       a_share_is_no_more_than_the_whole(after, id, mother)

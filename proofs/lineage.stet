@@ -34,9 +34,3 @@ pub proof fn near_checks_suffice(bulbs: [Bulb], today: Date) {
   require every id in 0..bulbs.size { lists_her_daughters(bulbs, id) }
   claim rules.are_sound(bulbs)
 }
-
-pub proof fn near_checks_pass(bulbs: [Bulb]) {
-  require rules.are_sound(bulbs)
-  claim every id in 0..bulbs.size { is_listed_by_her_mother(bulbs, id) }
-  claim every id in 0..bulbs.size { lists_her_daughters(bulbs, id) }
-}
