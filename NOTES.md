@@ -84,3 +84,4 @@ None.
   - Its stage and its flower fit its warmth, and its leaves and reserves fit what sprouting leaves.
   - A plant in leaf bloomed this year, if at all. A daughter wakes no sooner than the September after
     her mother's bloom, and her own is in a later year.
+  - Only a spent bulb has a first daughter's number. It's above her own, even if she left none.

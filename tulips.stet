@@ -146,6 +146,7 @@ export fn Garden.copy(self) -> Garden {
 
 // Returns the day whose weather the garden is waiting for.
 export fn Garden.date(self) -> Date {
+  claim never panics
   claim result == @today
 
   @today
@@ -153,6 +154,7 @@ export fn Garden.date(self) -> Date {
 
 // Lends the record of every bulb, indexed by its number, until the garden is next changed.
 export fn Garden.records(self) -> [Bulb] {
+  claim never panics
   claim result == @bulbs
 
   @bulbs
