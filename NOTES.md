@@ -1,7 +1,10 @@
 # Notes
 
 ## Open questions about the spec
-None.
+What should a cooled bulb do if it's bought from 1 June to 31 August? You asked that a cooled bulb
+never rest, but rule 12 says that no bulb is waiting then. For now the rule wins on those days alone:
+the bulb keeps its label's days, and rests until 1 September like any other, so summer days in a cold
+shed add nothing. The alternatives are to refuse the purchase, or to loosen rule 12.
 
 ## Rules that must always hold
 1. A bulb flowers only if it was large enough and got the cold that its variety needs.
@@ -26,18 +29,23 @@ None.
     bytes abort the load, or any later call.
 15. A save that's cut short, added to, or changed in any one byte is refused.
 16. Saves of version 1 load in every later release.
+17. A cooled bulb's cold is just the days on its label and those that it has had with me.
+18. Cooling is never passed on to a daughter.
 
 ## Other rules
 - The seasons follow the northern calendar. A southern garden has to shift its dates by six months.
 - A bulb is large enough to flower by its weight when it was formed or bought, since a tulip makes its
   flower in summer. What it burns in storage doesn't change that.
 - A bulb's cold is its number of days at 9 °C or below, from 1 September to the day that its shoot
-  comes up. They needn't be in a row, and days in a cold shed count.
+  comes up. They needn't be in a row, and days in a cold shed count. A cooled bulb has its label's
+  days as well.
 - The growth figures are those below. They aren't measured, but chosen so that a 35 g bulb in a Dutch
   year flowers in April and leaves a bulb of its own size and two offsets.
 - A bulb rests from when it's formed until 1 September, and counts no cold or warmth before then. So
-  does one that's bought from 1 May to 31 August, planted or not. One that's bought from 1 September
-  to 30 April is awake already, and starts with no cold.
+  does an uncooled one that's bought from 1 May to 31 August, planted or not. One that's bought from
+  1 September to 30 April is awake already. All of these start with no cold.
+- A cooled bulb that's bought from 1 September to 31 May is awake, so one that's bought in May has only
+  the rest of that month to sprout. One that's bought from 1 June to 31 August rests until 1 September.
 - A dormant bulb burns a thousandth of its reserves each day, in the ground or in the shed.
 - A planted bulb sprouts after 100 degree-days above 0 °C, and 5 more for each cm of depth, counted
   from 1 February. It needs twice that while it's short of cold.
@@ -70,8 +78,9 @@ None.
   A dormant bulb that's lifted keeps its cold and warmth.
 - Inputs are refused outside these ranges, to catch wrong units: a bought or flowering weight of 1 mg
   to 1 kg, a depth of 1 to 100 cm, a position within 100 km, -90 to 60 °C, 0 to 1,440 minutes of sun,
-  0 to 365 cold days, 1 to 1,000 degree-days to bloom, and 0 to 5 offsets. A garden begins on a
-  real day in the years 0 to 9999, and the calendar's last day can't be passed.
+  0 to 365 cold days for a variety and 1 to 365 on a label, 1 to 1,000 degree-days to bloom, and 0 to
+  5 offsets. A garden begins on a real day in the years 0 to 9999, and the calendar's last day can't
+  be passed.
 - A save has just one spelling. So `-0`, a number outside C's `int64_t`, a spot with only some of its
   three fields, and a gap in the bulbs' numbers are all damage. A version has no sign or leading zero
   either, but may have any number of digits.
@@ -81,6 +90,8 @@ None.
   - It has no more cold, warmth or earnings than the days so far could give, and has burned no more
     than they could take. A day gives at most 60 degree-days, and under 3,900 mg. That makes 274 cold
     days in a winter, 181 days in leaf, and no daughter over 1,411,800 mg.
+  - A record doesn't show its label, so any bought bulb may have up to 365 more cold days, unless it's
+    resting in May. A daughter may not.
   - Its stage and its flower fit its warmth, and its leaves and reserves fit what sprouting leaves.
   - A plant in leaf bloomed this year, if at all. A daughter wakes no sooner than the September after
     her mother's bloom, and her own is in a later year.
