@@ -31,6 +31,9 @@ const max_days_in_leaf = 181
 const max_days_resting = 211
 const max_days_waiting = 274
 
+// The most cold days on a grower's label.
+const max_label_days = 365
+
 // A plant's own shade keeps it below this, however large it is.
 const max_daily_earnings = 3900
 
@@ -67,7 +70,14 @@ fn has_possible_origin(bulb: Bulb) -> Bool {
 }
 
 fn can_rest(bulb: Bulb, today: Date) -> Bool {
-  has_begun = if bulb.mother is none { today.month >= 5 } else { days_since_first_leaf(today) >= 0 }
+  // A cooled bulb only rests if it was bought after May.
+  first_month = if bulb.cold_days > 0 { 6 } else { 5 }
+  has_begun = if bulb.mother is none {
+    today.month >= first_month
+  } else {
+    days_since_first_leaf(today) >= 0
+  }
+
   has_begun and (today.month <= 8 or (today.month, today.day) == (9, 1))
 }
 
@@ -81,9 +91,14 @@ fn is_dormant_after(bulb: Bulb, rested: Int, waited: Int) -> Bool {
   days_of_spring = max(waited - 153, 0)
   has_no_growth(bulb)
     and bulb.reserves >= least_reserves(bulb, rested + waited)
-    and 0 <= bulb.cold_days <= waited
+    and has_possible_cold(bulb, waited)
     and 0 <= bulb.warmth <= days_of_spring * max_daily_warmth
     and bulb.warmth < max_warmth_to_sprout
+}
+
+// A record doesn't show its label, so any bulb that was bought may have had the longest.
+fn has_possible_cold(bulb: Bulb, waited: Int) -> Bool {
+  0 <= bulb.cold_days <= waited + if bulb.mother is none { max_label_days } else { 0 }
 }
 
 fn can_be_too_deep(bulb: Bulb) -> Bool {
@@ -91,7 +106,7 @@ fn can_be_too_deep(bulb: Bulb) -> Bool {
   has_no_growth(bulb)
     and bulb.reserves == 0
     and least_reserves(bulb, max_days_resting + max_days_waiting) <= 40 * spot.depth
-    and 0 <= bulb.cold_days <= max_days_waiting
+    and has_possible_cold(bulb, max_days_waiting)
     and 1000 + 50 * spot.depth <= bulb.warmth < max_warmth_to_sprout + max_daily_warmth
 }
 
@@ -104,7 +119,7 @@ fn has_no_growth(bulb: Bulb) -> Bool {
 fn can_be_in_leaf(bulb: Bulb, today: Date) -> Bool {
   is_season_of_leaves(today)
     and has_grown_for(bulb, days_since_first_leaf(today))
-    and bulb.cold_days <= days_since_waking(today)
+    and has_possible_cold(bulb, days_since_waking(today))
     and bulb.warmth < warmth_at(bulb, 750)
     and (bulb.bloom?.year else today.year) == today.year
     and has_possible_bloom(bulb, today)
@@ -120,7 +135,7 @@ fn can_be_spent(bulb: Bulb, today: Date) -> Bool {
 fn has_grown_for(bulb: Bulb, days: Int) -> Bool {
   has_possible_flower(bulb)
     and has_possible_leaves(bulb)
-    and 0 <= bulb.cold_days <= max_days_waiting
+    and has_possible_cold(bulb, max_days_waiting)
     and 0 <= bulb.warmth <= days * max_daily_warmth
     // A day that earns anything is above 0 °C, so it adds some warmth too.
     and 0 <= bulb.earnings <= min(days, bulb.warmth) * best_day_for(bulb.weight)

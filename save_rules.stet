@@ -24,7 +24,7 @@ pub spec fn has_sane_values(bulb: Bulb, today: Date) -> Bool {
     and (if bulb.bloom is some(bloom) { bloom < today })
     and 1 <= bulb.weight <= (if bulb.mother is none { 1_000_000 } else { 1_411_800 })
     and 0 <= bulb.earnings <= 705_900
-    and 0 <= bulb.cold_days <= 274
+    and 0 <= bulb.cold_days <= (if bulb.mother is none { 639 } else { 274 })
     and 0 <= bulb.warmth < 18_100
     and 0 <= bulb.leaves <= 4
     and 0 <= bulb.leaf_area <= 2 * bulb.weight

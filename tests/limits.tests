@@ -48,13 +48,14 @@ test "the earliest daughter can lie dormant until the end of the next May" {
   expect (garden.record(1).stage, garden.record(1).cold_days) == (:missed_spring, 273)
 }
 
-test "a waiting bulb has no more than its winter so far could give it" {
+test "a waiting bulb has no more than its winter so far and a label could give it" {
   (bulb, today) = after_days(97)
-  expect limits.allow(Bulb { ..bulb, cold_days: each(0, 141) }, today)
+  expect limits.allow(Bulb { ..bulb, cold_days: each(0, 141, 141 + 365) }, today)
   expect not limits.allow(
     each(
       Bulb { ..bulb, cold_days: -1 },
-      Bulb { ..bulb, cold_days: 142 },
+      Bulb { ..bulb, cold_days: 142 + 365 },
+      Bulb { ..bulb, mother: 0, cold_days: 142 },
       Bulb { ..bulb, warmth: 1 },
       Bulb { ..bulb, earnings: 1 },
       Bulb { ..bulb, leaves: 1 },
@@ -70,12 +71,33 @@ test "a waiting bulb has no more than its winter so far could give it" {
   )
 }
 
+test "at every stage, a bought bulb can have a label's cold and a daughter can't" {
+  (waiting, january) = after_days(97)
+  (in_leaf, april) = after_days(173)
+  (spent, july) = after_days(260)
+  (bulb, today, most) = each(
+    (Bulb { ..waiting, stage: :resting }, july, 0),
+    (waiting, january, 141),
+    (in_leaf, april, 217),
+    (spent, july, 274),
+    (Bulb { ..waiting, stage: :missed_spring }, july, 274),
+    (Bulb { ..waiting, stage: :too_deep, weight: 600, reserves: 0, warmth: 1750 }, july, 274),
+  )
+
+  expect limits.allow(Bulb { ..bulb, cold_days: most + 365 }, today)
+  expect not limits.allow(Bulb { ..bulb, cold_days: most + 366 }, today)
+  expect limits.allow(Bulb { ..bulb, mother: 0, cold_days: most }, today)
+  expect not limits.allow(Bulb { ..bulb, mother: 0, cold_days: most + 1 }, today)
+}
+
 test "each stage is only allowed in its own part of the year" {
   bought = Bulb { variety: favorite, weight: 35_000, reserves: 35_000, stage: :resting }
   (bud, _) = after_days(143)
   sprout = Bulb { ..bud, warmth: 0, earnings: 0 }
   for today in date(2028, 1, 1).through(date(2028, 12, 31)) {
     expect limits.allow(bought, today) == (date(2028, 5, 1) <= today <= date(2028, 9, 1))
+    expect limits.allow(Bulb { ..bought, cold_days: 1 }, today)
+      == (date(2028, 6, 1) <= today <= date(2028, 9, 1))
     expect limits.allow(Bulb { ..bought, mother: 0 }, today)
       == (date(2028, 2, 3) <= today <= date(2028, 9, 1))
     expect limits.allow(Bulb { ..bought, stage: :waiting }, today) == (not 6 <= today.month <= 8)
@@ -100,7 +122,8 @@ test "a plant's flower, leaves and food have to fit each other" {
       Bulb { ..bulb, bloom: today },
       Bulb { ..bulb, bloom: date(2028, 2, 2) },
       Bulb { ..bulb, bloom: date(2027, 3, 28) },
-      Bulb { ..bulb, cold_days: 218 },
+      Bulb { ..bulb, cold_days: 218 + 365 },
+      Bulb { ..bulb, mother: 0, cold_days: 218 },
       Bulb { ..bulb, leaves: 5, leaf_area: 5 * bulb.reserves },
       Bulb { ..bulb, leaves: 0 },
       Bulb { ..bulb, leaf_area: 0 },

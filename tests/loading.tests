@@ -66,6 +66,7 @@ test "a family whose records break a rule is impossible" {
     ("7781,0,-20,30,15", "7781,0,-20,30,101"),
     ("42830,-20,30,15", "42830,,,"),
     ("2028-03-28", "2028-07-01"),
+    ("undecided,,0,", "undecided,,1,"),
   )
 
   expect Garden.load(edited(summer_save, before, after)) fails :impossible_garden
