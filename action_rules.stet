@@ -40,6 +40,22 @@ pub spec fn is_just_bought(bulb: Bulb, variety: Variety, weight: Milligrams, tod
     and bulb.stage == if 5 <= today.month <= 8 { :resting } else { :waiting }
 }
 
+// A cooled bulb is like any other that's just been bought, but has its label's days. It's awake
+// unless it's bought from 1 June to 31 August.
+pub spec fn is_just_bought_cooled(
+  bulb: Bulb,
+  variety: Variety,
+  weight: Milligrams,
+  cold_days: Int,
+  today: Date,
+) -> Bool {
+  rules.is_new(Bulb { ..bulb, cold_days: 0 })
+    and (bulb.variety, bulb.weight, bulb.cold_days) == (variety, weight, cold_days)
+    and bulb.mother is none
+    and bulb.spot is none
+    and bulb.stage == if 6 <= today.month <= 8 { :resting } else { :waiting }
+}
+
 pub spec fn can_be_planted(bulb: Bulb) -> Bool {
   bulb.stage is :resting | :waiting and bulb.spot is none
 }

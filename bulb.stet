@@ -63,7 +63,7 @@ pub data Bulb {
   flower: Flower = :undecided,
   // The day that its flower opened.
   bloom: Date? = none,
-  // The days at 9 °C or below that it had while it was waiting.
+  // The days at 9 °C or below that it had while it was waiting, and any on its grower's label.
   cold_days: Int = 0,
   // Tenths of a degree-day above 0 °C, counted toward sprouting and then again from that day.
   warmth: Int = 0,
@@ -86,6 +86,12 @@ const last_month_in_leaf = 7
 pub fn Bulb.bought(variety: Variety, weight: Milligrams, today: Date) -> Bulb {
   stage: Stage = if 5 <= today.month <= 8 { :resting } else { :waiting }
   Bulb { variety, weight, reserves: weight, stage }
+}
+
+// No bulb can be waiting in summer, so one that's sold then rests with its cold until autumn.
+pub fn Bulb.cooled(variety: Variety, weight: Milligrams, cold_days: Int, today: Date) -> Bulb {
+  stage: Stage = if season_of(today) is :summer { :resting } else { :waiting }
+  Bulb { variety, weight, reserves: weight, stage, cold_days }
 }
 
 // A daughter forms where her mother lay.

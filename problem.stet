@@ -20,6 +20,7 @@ pub table Problem   | message: Str {
   newer_save        | "that garden was saved by a newer version of the library"
   damaged_save      | "that save is damaged or incomplete"
   impossible_garden | "no garden could have the records in that save"
+  bad_cold          | "a cooled bulb has to have had from 1 to 365 cold days"
 }
 
 // Returns a message for the gardener. It's never freed, and has no zero byte after it.

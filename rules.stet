@@ -215,7 +215,7 @@ pub spec fn keeps_records(before: [Bulb], after: [Bulb]) -> Bool {
   before.size <= after.size and every id in 0..before.size { keeps_record(before[id], after[id]) }
 }
 
-// Cold and food come only from a day's weather, so a new bulb has had neither.
+// Apart from a label's days, cold and food come only from the weather, so a new bulb has neither.
 pub spec fn gains_no_cold_or_food(before: [Bulb], after: [Bulb]) -> Bool {
   every id, bulb in after {
     bulb.cold_days == cold_days_of(before, id) and bulb.earnings == earnings_of(before, id)

@@ -197,6 +197,44 @@ export fn Garden.buy(edit self, variety: Variety, weight: Milligrams) -> BulbId 
   @bulbs.size - 1
 }
 
+// Like `buy`, for a bulb that the grower has cooled. It starts with the 1 to 365 cold days on its
+// label. It's awake, and has to sprout by the coming 31 May, unless it's bought from 1 June to
+// 31 August. Then it rests until 1 September, and keeps those days.
+export fn Garden.buy_cooled(
+  edit self,
+  variety: Variety,
+  weight: Milligrams,
+  cold_days: Int,
+) -> BulbId fails Problem {
+  claim never panics
+  claim rules.keeps_records(old @bulbs, @bulbs)
+  claim @today == old @today
+  claim if fails { identical(self, old self) }
+  claim if not action_rules.is_possible_variety(variety) {
+    fails :bad_variety
+  } else if not 1 <= weight <= 1_000_000 {
+    fails :bad_weight
+  } else if not 1 <= cold_days <= 365 {
+    fails :bad_cold
+  } else {
+    succeeds
+  }
+
+  // It adds that one bulb, and changes no other.
+  claim if succeeds {
+    result == old @bulbs.size
+      and @bulbs.size == result + 1
+      and @bulbs[..result] == old @bulbs
+      and action_rules.is_just_bought_cooled(@bulbs[result], variety, weight, cold_days, @today)
+  }
+
+  if not variety.is_valid() { fail :bad_variety }
+  if not 1 <= weight <= max_bought_weight { fail :bad_weight }
+  if not 1 <= cold_days <= 365 { fail :bad_cold }
+  @bulbs.push(Bulb.cooled(variety, weight, cold_days, @today))
+  @bulbs.size - 1
+}
+
 // Plants a bulb from the shed. Several bulbs may share a spot.
 export fn Garden.plant(edit self, id: BulbId, spot: Spot) fails Problem {
   claim never panics

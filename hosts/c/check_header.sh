@@ -9,20 +9,20 @@ if grep -E -A3 'and not proved:|claims are weak' "$header"; then
   exit 1
 fi
 
-# Fails if an export that edits or takes a garden doesn't claim the rule $1, unless it's the export $2.
+# Fails if an export that edits or takes a garden doesn't claim the rule $1, unless its name matches $2.
 expect_claimed() {
-  awk -v rule="rules.$1(old @bulbs, @bulbs)" -v exempt="tulips_Garden_$2(" '
+  awk -v rule="rules.$1(old @bulbs, @bulbs)" -v exempt="tulips_Garden_($2)[(]" '
     /^$/ { is_claimed = 0 }
     /^\/\/ - `/ && index($0, rule) { is_claimed = 1 }
     { sub(/tulips_Garden \*result/, "result") }
     /^static inline .*(\(|, )tulips_Garden( \*|Taken ).*;$/ && !/tulips_drop_/ {
       edits++
-      if (!is_claimed && !index($0, exempt)) { print "No claim of " rule ": " $0; missing++ }
+      if (!is_claimed && $0 !~ exempt) { print "No claim of " rule ": " $0; missing++ }
     }
-    END { exit missing || edits < 6 }
+    END { exit missing || edits < 7 }
   ' "$header"
 }
 
 expect_claimed keeps_records
-expect_claimed gains_no_cold_or_food pass_day
-expect_claimed adds_only_daughters buy
+expect_claimed gains_no_cold_or_food 'pass_day|buy_cooled'
+expect_claimed adds_only_daughters 'buy|buy_cooled'
