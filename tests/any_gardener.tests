@@ -12,12 +12,14 @@ import ./helpers {
 type Few = Int where 0 <= it <= 20
 type Days = Int where 0 <= it <= 150
 type Weight = Int where 1 <= it <= 1_000_000
+type LabelDays = Int where 1 <= it <= 365
 type Depth = Int where 1 <= it <= 100
 type Temperature = Int where -900 <= it <= 600
 type Sunshine = Int where 0 <= it <= 1440
 
 type Step =
   | buy(Weight)
+  | buy_cooled(Weight, LabelDays)
   | plant_shed(Few, Depth)
   | cut_flower(Few)
   | cut_leaves(Few, Few)
@@ -25,8 +27,9 @@ type Step =
   | dutch_days(Days)
   | odd_days(Days, Temperature, Temperature, Sunshine)
 
-// The gardener's own count of each bulb's cold days, and the date on which she first saw each bulb.
-type Diary { cold_days: List<Int> = [], first_seen: List<Date> = [] }
+// The gardener's own count of each bulb's cold days, the date on which she first saw each bulb, and
+// the numbers of those that she bought cooled.
+type Diary { cold_days: List<Int> = [], first_seen: List<Date> = [], cooled: List<Int> = [] }
 
 fn Diary.note_new_bulbs(edit self, garden: Garden) {
   @cold_days.grow_to(garden.records().size, 0)
@@ -34,8 +37,10 @@ fn Diary.note_new_bulbs(edit self, garden: Garden) {
 }
 
 // A daughter's winter begins on the next 1 September. A bought bulb's may have begun already.
-fn is_in_its_winter(bulb: Bulb, first_seen: Date, today: Date) -> Bool {
-  is_bought_in_spring = bulb.mother is none and first_seen.month < 5
+fn Diary.is_in_its_winter(self, id: Int, bulb: Bulb, today: Date) -> Bool {
+  first_seen = @first_seen[id]
+  first_resting_month = if @cooled.has(id) { 6 } else { 5 }
+  is_bought_in_spring = bulb.mother is none and first_seen.month < first_resting_month
   year = if is_bought_in_spring { first_seen.year - 1 } else { first_seen.year }
   date(year, 9, 1) <= today < date(year + 1, 6, 1)
 }
@@ -44,7 +49,7 @@ fn pass_day(edit garden: Garden, edit diary: Diary, weather: Weather) {
   for id, bulb in garden.records() {
     temperature = if bulb.spot is none { weather.shed } else { weather.outdoors }
     if temperature > 90 or bulb.stage is not :resting | :waiting { continue }
-    if is_in_its_winter(bulb, diary.first_seen[id], garden.date()) { diary.cold_days[id] += 1 }
+    if diary.is_in_its_winter(id, bulb, garden.date()) { diary.cold_days[id] += 1 }
   }
 
   garden.pass_day(weather)
@@ -56,6 +61,10 @@ fn take_step(edit garden: Garden, edit diary: Diary, step: Step) {
   match step {
     :buy(weight) =>
       _ = garden.buy(Variety { ..favorite, tag: weight, max_offsets: weight % 6 }, weight)
+    :buy_cooled(weight, days) => {
+      diary.cooled.push(garden.buy_cooled(favorite, weight, days))
+      diary.cold_days.push(days)
+    }
     :plant_shed(spacing, depth) => {
       for id in 0..=newest {
         garden.plant(id, spot_at(id % 5 * spacing, depth)) catch :not_in_shed {}

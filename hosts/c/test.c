@@ -132,6 +132,24 @@ static bool have_the_same_save(const tulips_Garden *one, const tulips_Garden *ot
   return is_same;
 }
 
+static void test_a_cooled_bulb(void) {
+  tulips_Garden garden = new_garden(2028, 1, 1);
+  tulips_IntOrProblem bought = tulips_Garden_buy_cooled(&garden, &favorite, 35000, 366);
+  EXPECT(bought.kind == tulips_IntOrProblem_failed && bought.failed == tulips_Problem_bad_cold);
+  bought = tulips_Garden_buy_cooled(&garden, &favorite, 35000, 63);
+  EXPECT(bought.kind == tulips_IntOrProblem_ok && bought.ok == 0);
+  tulips_Spot spot = {.x = 0, .y = 0, .depth = 15};
+  EXPECT(tulips_Garden_plant(&garden, 0, &spot).kind == tulips_NothingOrProblem_ok);
+  pass_days(&garden, 182);
+  reload(&garden);
+
+  // January and February add 60 days to its label's.
+  tulips_BulbSlice bulbs = tulips_Garden_records(&garden);
+  EXPECT(bulbs.size == 4 && bulbs.data[0].cold_days == 123 && bulbs.data[0].bloom.is_some);
+  for (size_t id = 1; id < bulbs.size; id++) EXPECT(bulbs.data[id].cold_days == 0);
+  tulips_drop_Garden(&garden);
+}
+
 static void test_loading_every_morning(void) {
   tulips_Garden kept, reloaded;
   begin(&kept);
@@ -166,7 +184,7 @@ static void test_problems_keep_their_numbers_and_have_their_own_messages(void) {
     tulips_Problem_bad_weather, tulips_Problem_calendar_ended, tulips_Problem_unknown_bulb,
     tulips_Problem_not_in_shed, tulips_Problem_no_flower, tulips_Problem_no_such_leaves, tulips_Problem_bad_date,
     tulips_Problem_not_a_save, tulips_Problem_newer_save, tulips_Problem_damaged_save,
-    tulips_Problem_impossible_garden,
+    tulips_Problem_impossible_garden, tulips_Problem_bad_cold,
   };
   for (size_t i = 0; i < sizeof problems / sizeof problems[0]; i++) {
     EXPECT(problems[i] == i);
@@ -232,6 +250,8 @@ static void make_every_call(int64_t a, int64_t b, int64_t c) {
   tulips_Weather weather = {.outdoors = a, .shed = b, .sunshine = c};
   EXPECT_RETURNS(tulips_Garden_buy(&garden, &variety, 35000));
   EXPECT_RETURNS(tulips_Garden_buy(&garden, &favorite, a));
+  EXPECT_RETURNS(tulips_Garden_buy_cooled(&garden, &variety, 35000, 63));
+  EXPECT_RETURNS(tulips_Garden_buy_cooled(&garden, &favorite, a, b));
   EXPECT_RETURNS(tulips_Garden_plant(&garden, 1, &spot));
   EXPECT_RETURNS(tulips_Garden_plant(&garden, a, &spot));
   EXPECT_RETURNS(tulips_Garden_cut_flower(&garden, a));
@@ -442,6 +462,7 @@ int main(void) {
   test_an_impossible_date_is_refused();
   test_lifting();
   test_family_tree();
+  test_a_cooled_bulb();
   test_loading_every_morning();
   test_a_bad_save_is_refused();
   test_problems_keep_their_numbers_and_have_their_own_messages();
