@@ -78,6 +78,24 @@ pub spec fn is_just_formed(bulbs: [Bulb], id: BulbId) -> Bool {
     and bulb.spot == bulbs[mother].spot
 }
 
+// It has no cold before it wakes, and then no more days of it than its own winter has had.
+pub spec fn has_only_its_own_cold(bulb: Bulb, today: Date) -> Bool {
+  // A winter has had 122 days by 1 January, and has at most 274.
+  days_of_winter = match today.month {
+    9 => today.day - 1
+    10 => 30 + today.day - 1
+    11 => 61 + today.day - 1
+    12 => 91 + today.day - 1
+    else => min(122 + today.day_of_year() - 1, 274)
+  }
+
+  bulb.cold_days <= match bulb.stage {
+    :resting => 0
+    :waiting | :in_leaf => days_of_winter
+    :spent | :missed_spring | :too_deep => 274
+  }
+}
+
 // A bulb never has more reserves than it began with, and has no daughters until it's spent.
 pub spec fn has_sound_stores(bulb: Bulb) -> Bool {
   0 <= bulb.reserves <= bulb.weight

@@ -64,6 +64,12 @@ pub proof fn more_food_costs_no_flower(
   rules.compare_daughters(poor.bulbs, poor_id, rich.bulbs, rich_id)
 }
 
+// **Cooling** is never passed on, so no daughter has more cold than she could have had by herself.
+pub proof fn no_daughter_inherits_cold(garden: Garden, id: BulbId) {
+  require 0 <= id < garden.bulbs.size, garden.bulbs[id].mother is not none
+  claim rules.has_only_its_own_cold(garden.bulbs[id], garden.today)
+}
+
 // **Every garden** loads from its save, with the same date and the same records.
 pub proof fn every_garden_loads_again(garden: Garden) {
   claim Garden.load(garden.save()).today == garden.today
