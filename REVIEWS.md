@@ -54,3 +54,53 @@ These are known or deliberate, but could hurt.
   3,045 mg. NOTES.md's "no more than the days so far could take" reads tighter than that last one.
 - **README's saving program replaces a link.** If garden.txt is a symbolic link, the first run puts a
   plain file in its place, and the file that it pointed to silently stays at the old date.
+
+## 9 January 2027, a second review, at 857ff4b
+I looked where the first review didn't, and found no bug in the library's own answers. README's saving
+program can lose a garden, and one more sentence of NOTES.md is wrong. The variety, the bulb and the
+Dutch weather are as above, and every garden begins on 15 October 2027.
+
+### What I tried, all through the C interface
+- 30,000 small plantings, each with one thing changed. Moving, turning or renumbering a bed changed
+  nothing. Deadheading, later lifting, more sun and fewer neighbors never cost food or a display bulb,
+  cutting leaves never gained any, and a label's cold never delayed a flower.
+- Rule 16, against the library as of 6b06df7: 72,000 of its saves and a million edits of them. All that
+  it loaded still load, and a sample went on alike for 200 days. Its C callers compile unchanged and pass.
+- The rest of NOTES.md's figures for neglected clumps, for 100 years at 1 to 100 cm.
+- The demo under valgrind, and with seven sets of compiler flags. The header as C99 to C2x and as C++,
+  a thread with little more than the header's stack, a null save, and arguments that point into `records`.
+- Fields of 100,000 on diagonals, on a grid of powers of two, and heaped in one spot, with every bulb's
+  family tree. A season took about 3 s, or about 25 s among plants that are 1 cm apart.
+- README's saving program, run several times at once, and with odd files for garden.txt.
+
+### Bugs
+1. **README's saving program can destroy the garden when runs overlap.** Plant 150 bulbs 12 cm apart, in
+   5 rows of 30, and save that as garden.txt. Compile the program under "Keep a garden" as `keep`, and run
+   `for i in $(seq 100); do ./keep; done` in two shells at once, in that folder.
+   - Right: garden.txt is always a whole save, even if some runs are refused. The program says "The old
+     save is only replaced once the new one is written in full", and README.md warns of no overlap.
+   - Seen: in 7 of 200 tries, every later run said `that save is damaged or incomplete`, and no other copy
+     was left. In one such file, dated 2027-12-20, bulb 0 had 66 cold days and bulb 149 had 65. With 1,000
+     bulbs it was 5 of 100 tries. It never happened with five bulbs, or in 40 tries with one shell.
+   - A day can also go missing unseen. Start just two runs at once on five bulbs. In 74 of 1,500 tries,
+     both exited with 0 and the date moved on by one day.
+2. **A clump at 21 cm doesn't keep "three or four flowers a year", as NOTES.md says.** Plant one bulb 21 cm
+   deep, and never touch it.
+   - Right: three or four flowers each spring, at that depth or any greater one.
+   - Seen: 0, 4, 0, 5, 1, 5, 1, 6, 0, 7 and 0 from 2034 to 2044. Nor does it always hold as an average. From
+     2038 to 2127, that variety averages 3.1, but one of 450 degree-days averages 2.1 and has 34 springs
+     with none. At 80 cm, the first has just one flower a year. The fault is probably the note's.
+
+### For the owner to decide
+- **A save has no zero byte after it,** though its `data` is a `const char *`. The header says so of a
+  problem's message, but neither its comment on `save` nor README.md says so of a save. Taking the length
+  by `strlen`, as `fputs` would, seemed to work for five bulbs until the 113th daily save. In all, 428 of
+  1,000 such saves didn't load. README's program rightly uses `size`.
+- **`copy` can't be used to go back to an earlier garden without care.** `copy(&other, &garden)` leaks the
+  records that `garden` had, unless you drop it first. `copy(&garden, &garden)` aborts the process. The
+  second is outside C's duties to the library, but README.md mentions neither.
+- **A good save with other line endings is called `not_a_save`.** With CR LF, as an editor or git on Windows
+  may write it, or with a byte order mark, the message is `that isn't a saved tulip garden`. That's what
+  you asked for, but you might throw away a save that only needs converting.
+- **README's saving program starts a new garden if garden.txt is a link to a missing file,** such as one
+  on a drive that isn't plugged in. It says nothing, and an empty garden takes the link's place.
