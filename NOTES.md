@@ -1,10 +1,7 @@
 # Notes
 
 ## Open questions about the spec
-What should a cooled bulb do if it's bought from 1 June to 31 August? You asked that a cooled bulb
-never rest, but rule 12 says that no bulb is waiting then. For now the rule wins on those days alone:
-the bulb keeps its label's days, and rests until 1 September like any other, so summer days in a cold
-shed add nothing. The alternatives are to refuse the purchase, or to loosen rule 12.
+None.
 
 ## Rules that must always hold
 1. A bulb flowers only if it was large enough and got the cold that its variety needs.
@@ -29,7 +26,8 @@ shed add nothing. The alternatives are to refuse the purchase, or to loosen rule
     bytes abort the load, or any later call.
 15. A save that's cut short, added to, or changed in any one byte is refused.
 16. Saves of version 1 load in every later release.
-17. A cooled bulb's cold is just the days on its label and those that it has had with me.
+17. A cooled bulb's cold is just the days on its label and those that it has had with me. Its days
+    with me count only once it's awake.
 18. Cooling is never passed on to a daughter.
 
 ## Other rules
@@ -45,7 +43,8 @@ shed add nothing. The alternatives are to refuse the purchase, or to loosen rule
   does an uncooled one that's bought from 1 May to 31 August, planted or not. One that's bought from
   1 September to 30 April is awake already. All of these start with no cold.
 - A cooled bulb that's bought from 1 September to 31 May is awake, so one that's bought in May has only
-  the rest of that month to sprout. One that's bought from 1 June to 31 August rests until 1 September.
+  the rest of that month to sprout. One that's bought from 1 June to 31 August rests until 1 September
+  with its label's days, so summer days in a cold shed add nothing.
 - A dormant bulb burns a thousandth of its reserves each day, in the ground or in the shed.
 - A planted bulb sprouts after 100 degree-days above 0 °C, and 5 more for each cm of depth, counted
   from 1 February. It needs twice that while it's short of cold.
