@@ -7,13 +7,28 @@ stet release --lib c tulips.stet -o dist/c --no-tests
 sh hosts/c/check_header.sh dist/c/tulips.h
 
 compile() {
-  cc -O2 -Wall -Wextra -Werror -iquote dist/c "hosts/c/$1.c" dist/c/tulips_rt.c dist/c/libtulips.a \
-    -pthread -lm -o "dist/$1"
+  cc -O2 -Wall -Wextra -Werror -iquote dist/c "$1" dist/c/tulips_rt.c dist/c/libtulips.a \
+    -pthread -lm -o "dist/$(basename "$1" .c)"
 }
 
-compile test
+# Prints the first block of C under README.md's heading $1.
+readme_program() {
+  sed -n "/^## $1\$/,\$p" README.md | awk '/^```$/ { exit } is_code { print } /^```c$/ { is_code = 1 }'
+}
+
+compile hosts/c/test.c
 dist/test
 
-compile demo
+compile hosts/c/demo.c
 dist/demo > dist/demo.txt
 diff test/demo.txt dist/demo.txt
+
+readme_program 'Call it' > dist/first.c
+compile dist/first.c
+test "$(dist/first)" = '1 for display, 2 to grow on'
+
+readme_program 'Keep a garden' > dist/keep.c
+compile dist/keep.c
+compile hosts/c/test_keep.c
+mkdir -p dist/gardens
+(cd dist/gardens && ../test_keep "$PWD/../keep")

@@ -3,15 +3,8 @@
 #include <stdlib.h>
 #include <string.h>
 #include <time.h>
+#include "expect.h"
 #include "tulips.h"
-
-#define EXPECT(condition) \
-  do { \
-    if (!(condition)) { \
-      fprintf(stderr, "test.c:%d: failed: %s\n", __LINE__, #condition); \
-      exit(1); \
-    } \
-  } while (0)
 
 static const tulips_Variety favorite = {
   .tag = 7, .flowering_weight = 15000, .cold_days = 98, .warmth_to_bloom = 300, .max_offsets = 2,
