@@ -1,6 +1,9 @@
-// Tests README.md's saving program, whose whole path is the argument. It works in the current folder.
-#include <fcntl.h>
+// Tests README.md's saving program, whose whole path is the argument. It works in the current folder,
+// and steps through a run with Linux's ptrace.
+#include <signal.h>
 #include <string.h>
+#include <sys/ptrace.h>
+#include <sys/resource.h>
 #include <sys/stat.h>
 #include <sys/wait.h>
 #include <unistd.h>
@@ -96,9 +99,116 @@ static void test_two_first_runs_pass_two_days(void) {
   EXPECT(has("home/garden.txt", "\n2027-10-17\n") && has("home/garden.txt", "\nend bf7d541b\n"));
 }
 
+// A way to keep a garden of 15 October 2027 in `file`, for runs in `home` and in `other_home`.
+typedef struct {
+  const char *commands;  // These make it from five.txt, which is a save of five bulbs.
+  const char *file, *other_home;
+  size_t bulbs;
+} Layout;
+
+static const Layout layouts[] = {
+  {"true", "home/garden.txt", "home", 0},
+  {"cp five.txt home/garden.txt", "home/garden.txt", "home", 5},
+};
+
+static void lay_out(const Layout *layout) {
+  start_afresh();
+  write_garden("five.txt", 1, 5);
+  EXPECT(system(layout->commands) == 0);
+}
+
+// Returns how far the garden has moved on. Its file has to be a whole save, unless there's been no garden yet.
+static int days_passed(const Layout *layout) {
+  if (layout->bulbs == 0 && access(layout->file, F_OK) != 0) return 0;
+  const char *text = text_of(layout->file);
+  tulips_GardenOrProblem loaded = tulips_Garden_load((tulips_Bytes){(const uint8_t *)text, strlen(text)});
+  EXPECT(loaded.kind == tulips_GardenOrProblem_ok && tulips_Garden_records(&loaded.ok).size == layout->bulbs);
+  tulips_Date today = tulips_Garden_date(&loaded.ok);
+  EXPECT(today.year == 2027 && today.month == 10);
+  tulips_drop_Garden(&loaded.ok);
+  return today.day - 15;
+}
+
+// Starts a run in `home`, and pauses it after so many system calls. Returns 0 if it has finished by then.
+static pid_t run_paused_after(int calls) {
+  pid_t run = fork_or_fail();
+  if (run == 0) {
+    EXPECT(ptrace(PTRACE_TRACEME, 0, NULL, NULL) == 0);
+    become_a_run("home");
+  }
+
+  // It stops as it starts, and then on its way into and out of each call.
+  for (int stops = 0;; stops++) {
+    int status;
+    EXPECT(waitpid(run, &status, 0) == run);
+    if (WIFEXITED(status) && WEXITSTATUS(status) == 0) return 0;
+    EXPECT(WIFSTOPPED(status) && WSTOPSIG(status) == SIGTRAP);
+    if (stops == 2 * calls) return run;
+    EXPECT(ptrace(PTRACE_SYSCALL, run, NULL, NULL) == 0);
+  }
+}
+
+// Gives a run time to finish, unless it's waiting for its turn.
+static void let_it_try(pid_t run) {
+  siginfo_t ended = {0};
+  for (int ms = 0; ms < 20 && ended.si_pid == 0; ms++) {
+    usleep(1000);
+    EXPECT(waitid(P_PID, run, &ended, WEXITED | WNOHANG | WNOWAIT) == 0);
+  }
+}
+
+static void test_a_second_run_at_any_point_passes_a_second_day(const Layout *layout) {
+  for (int calls = 0;; calls++) {
+    lay_out(layout);
+    pid_t first = run_paused_after(calls);
+    if (!first) break;
+    pid_t second = start_run(layout->other_home);
+    let_it_try(second);
+    EXPECT(ptrace(PTRACE_DETACH, first, NULL, NULL) == 0);
+    EXPECT(exit_code_of(first) == 0 && exit_code_of(second) == 0);
+    EXPECT(days_passed(layout) == 2);
+  }
+}
+
+static void test_a_run_killed_at_any_point_leaves_a_whole_save(const Layout *layout) {
+  for (int calls = 0;; calls++) {
+    lay_out(layout);
+    pid_t run = run_paused_after(calls);
+    if (!run) break;
+    EXPECT(kill(run, SIGKILL) == 0 && exit_code_of(run) == -1);
+    int days = days_passed(layout);
+    EXPECT(days == 0 || days == 1);
+    EXPECT(exit_code_of(start_run(layout->other_home)) == 0 && days_passed(layout) == days + 1);
+  }
+}
+
+static void test_a_run_that_runs_out_of_room_passes_no_day(const Layout *layout) {
+  lay_out(layout);
+  EXPECT(exit_code_of(start_run("home")) == 0);
+  rlim_t needed = strlen(text_of(layout->file));
+  for (rlim_t room = (needed - 1) % 50; room < needed; room += 50) {
+    lay_out(layout);
+    pid_t run = fork_or_fail();
+    if (run == 0) {
+      signal(SIGXFSZ, SIG_IGN);
+      EXPECT(freopen("/dev/null", "w", stderr) && setrlimit(RLIMIT_FSIZE, &(struct rlimit){room, room}) == 0);
+      become_a_run("home");
+    }
+
+    EXPECT(exit_code_of(run) == 1 && days_passed(layout) == 0);
+    EXPECT(exit_code_of(start_run(layout->other_home)) == 0 && days_passed(layout) == 1);
+  }
+}
+
 int main(int argc, char **argv) {
   EXPECT(argc == 2);
   program = argv[1];
+  for (size_t i = 0; i < sizeof layouts / sizeof layouts[0]; i++) {
+    test_a_run_killed_at_any_point_leaves_a_whole_save(&layouts[i]);
+    test_a_run_that_runs_out_of_room_passes_no_day(&layouts[i]);
+    test_a_second_run_at_any_point_passes_a_second_day(&layouts[i]);
+  }
+
   test_two_shells_pass_a_day_for_each_run();
   test_two_first_runs_pass_two_days();
   puts("The saving program's tests passed.");
