@@ -29,6 +29,8 @@ None.
 17. A cooled bulb's cold is just the days on its label and those that it has had with me. Its days
     with me count only once it's awake.
 18. Cooling is never passed on to a daughter.
+19. With README's saving program, my file is always a whole save, and each run that exits with 0 has
+    moved it on by exactly one day.
 
 ## Other rules
 - The seasons follow the northern calendar. A southern garden has to shift its dates by six months.
