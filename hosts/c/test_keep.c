@@ -12,8 +12,10 @@
 
 static const char *program;
 
-// Leaves just the empty folder `home`.
-static void start_afresh(void) { EXPECT(system("rm -rf home && mkdir home") == 0); }
+static void shell(const char *commands) { EXPECT(system(commands) == 0); }
+
+// Leaves just the empty folders `home` and `home/store`.
+static void start_afresh(void) { shell("rm -rf home && mkdir -p home/store"); }
 
 // Saves rows of bulbs that were planted on 15 October 2027.
 static void write_garden(const char *path, int rows, int columns) {
@@ -99,6 +101,31 @@ static void test_two_first_runs_pass_two_days(void) {
   EXPECT(has("home/garden.txt", "\n2027-10-17\n") && has("home/garden.txt", "\nend bf7d541b\n"));
 }
 
+// A run has to exit with 1, print a message, and change nothing in `home`.
+static void expect_a_refusal(void) {
+  shell("ls -ilR home > before.txt");
+  pid_t run = fork_or_fail();
+  if (run == 0) {
+    EXPECT(freopen("message.txt", "w", stderr));
+    become_a_run("home");
+  }
+
+  EXPECT(exit_code_of(run) == 1 && has("message.txt", "garden.txt"));
+  shell("ls -ilR home | diff before.txt -");
+}
+
+static void test_a_link_is_followed_and_kept(void) {
+  start_afresh();
+  write_garden("home/store/mine.txt", 1, 5);
+  shell("ln -s store/mine.txt home/garden.txt");
+  EXPECT(exit_code_of(start_run("home")) == 0);
+  EXPECT(has("home/store/mine.txt", "\n2027-10-16\n") && has("home/store/mine.txt", "\nend 862abdd6\n"));
+  shell("test $(readlink home/garden.txt) = store/mine.txt");
+
+  shell("mv home/store home/away");
+  expect_a_refusal();
+}
+
 // A way to keep a garden of 15 October 2027 in `file`, for runs in `home` and in `other_home`.
 typedef struct {
   const char *commands;  // These make it from five.txt, which is a save of five bulbs.
@@ -114,7 +141,7 @@ static const Layout layouts[] = {
 static void lay_out(const Layout *layout) {
   start_afresh();
   write_garden("five.txt", 1, 5);
-  EXPECT(system(layout->commands) == 0);
+  shell(layout->commands);
 }
 
 // Returns how far the garden has moved on. Its file has to be a whole save, unless there's been no garden yet.
@@ -211,5 +238,6 @@ int main(int argc, char **argv) {
 
   test_two_shells_pass_a_day_for_each_run();
   test_two_first_runs_pass_two_days();
+  test_a_link_is_followed_and_kept();
   puts("The saving program's tests passed.");
 }
