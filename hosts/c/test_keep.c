@@ -136,6 +136,16 @@ typedef struct {
 static const Layout layouts[] = {
   {"true", "home/garden.txt", "home", 0},
   {"cp five.txt home/garden.txt", "home/garden.txt", "home", 5},
+  // The file that the link leads to may have any name.
+  {"cp five.txt home/garden.new && ln -s garden.new home/garden.txt", "home/garden.new", "home", 5},
+  // One run goes by a link, and the other straight to the file.
+  {"cp five.txt home/store/garden.txt && ln -s store/garden.txt home", "home/store/garden.txt", "home/store", 5},
+  // One goes by a whole path, and the other by way of a second link and a linked folder.
+  {
+    "cd home && cp ../five.txt store/mine.txt && ln -s \"$PWD/store/mine.txt\" garden.txt && mkdir shed && "
+    "ln -s store drive && ln -s drive/mine.txt latest && ln -s ../latest shed/garden.txt",
+    "home/store/mine.txt", "home/shed", 5,
+  },
 };
 
 static void lay_out(const Layout *layout) {
@@ -160,7 +170,7 @@ static int days_passed(const Layout *layout) {
 static pid_t run_paused_after(int calls) {
   pid_t run = fork_or_fail();
   if (run == 0) {
-    EXPECT(ptrace(PTRACE_TRACEME, 0, NULL, NULL) == 0);
+    EXPECT(freopen("message.txt", "w", stderr) && ptrace(PTRACE_TRACEME, 0, NULL, NULL) == 0);
     become_a_run("home");
   }
 
@@ -227,6 +237,46 @@ static void test_a_run_that_runs_out_of_room_passes_no_day(const Layout *layout)
   }
 }
 
+static void test_a_run_keeps_every_link_and_who_may_read_the_file(const Layout *layout) {
+  lay_out(layout);
+  shell("find home -type l -ls | sort > before.txt");
+  EXPECT(exit_code_of(start_run("home")) == 0 && chmod(layout->file, 0640) == 0);
+  EXPECT(exit_code_of(start_run(layout->other_home)) == 0 && days_passed(layout) == 2);
+  shell("find home -type l -ls | sort | diff before.txt -");
+  struct stat info;
+  EXPECT(stat(layout->file, &info) == 0 && (info.st_mode & 0777) == 0640);
+}
+
+static void test_a_link_that_leads_to_no_file_is_refused(void) {
+  static const char *const links[] = {
+    "ln -s store/mine.txt home/garden.txt",
+    "ln -s unplugged/mine.txt home/garden.txt",
+    "ln -s latest home/garden.txt && ln -s store/mine.txt home/latest",
+    "ln -s garden.txt home/garden.txt",
+  };
+  for (size_t i = 0; i < sizeof links / sizeof links[0]; i++) {
+    start_afresh();
+    shell(links[i]);
+    expect_a_refusal();
+  }
+}
+
+static void test_a_linked_file_that_goes_at_any_point_is_never_started_again(void) {
+  Layout linked = {"cp five.txt home/store/mine.txt && ln -s store/mine.txt home/garden.txt", "home/garden.txt", "home", 5};
+  for (int calls = 0;; calls++) {
+    lay_out(&linked);
+    pid_t run = run_paused_after(calls);
+    if (!run) break;
+    EXPECT(remove("home/store/mine.txt") == 0 && ptrace(PTRACE_DETACH, run, NULL, NULL) == 0);
+    int code = exit_code_of(run);
+    EXPECT(code == 0 || code == 1);
+
+    // A run that had already read the garden may put it back.
+    if (access(linked.file, F_OK) == 0) EXPECT(code == 0 && days_passed(&linked) == 1);
+    shell("test -L home/garden.txt");
+  }
+}
+
 int main(int argc, char **argv) {
   EXPECT(argc == 2);
   program = argv[1];
@@ -234,10 +284,13 @@ int main(int argc, char **argv) {
     test_a_run_killed_at_any_point_leaves_a_whole_save(&layouts[i]);
     test_a_run_that_runs_out_of_room_passes_no_day(&layouts[i]);
     test_a_second_run_at_any_point_passes_a_second_day(&layouts[i]);
+    test_a_run_keeps_every_link_and_who_may_read_the_file(&layouts[i]);
   }
 
   test_two_shells_pass_a_day_for_each_run();
   test_two_first_runs_pass_two_days();
   test_a_link_is_followed_and_kept();
+  test_a_link_that_leads_to_no_file_is_refused();
+  test_a_linked_file_that_goes_at_any_point_is_never_started_again();
   puts("The saving program's tests passed.");
 }
