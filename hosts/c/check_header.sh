@@ -26,3 +26,6 @@ expect_claimed() {
 expect_claimed keeps_records
 expect_claimed gains_no_cold_or_food 'pass_day|buy_cooled'
 expect_claimed adds_only_daughters 'buy|buy_cooled'
+
+# A save looks like a C string, and isn't one.
+grep -B12 ' tulips_Garden_save(.*;$' "$header" | grep -q 'no zero byte' || { echo 'No warning on save'; exit 1; }
