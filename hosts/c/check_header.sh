@@ -27,5 +27,13 @@ expect_claimed keeps_records
 expect_claimed gains_no_cold_or_food 'pass_day|buy_cooled'
 expect_claimed adds_only_daughters 'buy|buy_cooled'
 
-# A save looks like a C string, and isn't one.
-grep -B12 ' tulips_Garden_save(.*;$' "$header" | grep -q 'no zero byte' || { echo 'No warning on save'; exit 1; }
+# Stet's text looks like a C string and isn't one, so each export that returns some has to say so.
+awk '
+  /^$/ { is_warned = 0 }
+  /^\/\/.*no zero byte/ { is_warned = 1 }
+  /^static inline tulips_(Text|Str)[A-Za-z]* .*;$/ {
+    texts++
+    if (!is_warned) { print "No warning of the missing zero byte: " $0; missing++ }
+  }
+  END { exit missing || texts < 2 }
+' "$header"
