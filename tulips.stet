@@ -109,7 +109,8 @@ export fn Garden.new(year: Int, month: Int, day: Int) -> Garden fails Problem {
   Garden { today: Date.of(year, month, day) else fail :bad_date }
 }
 
-// Returns the garden as lines of ASCII text, for the caller to store.
+// Returns the garden as lines of ASCII text, for the caller to store. The text has no zero byte
+// after it, so go by its `size`, and never give it to `strlen`, `fputs` or a plain `%s`.
 export fn Garden.save(self) -> Text {
   claim never panics
 
