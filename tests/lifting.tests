@@ -1,7 +1,8 @@
 import ../spot { Area }
-import ../tulips { Harvest }
+import ../tulips { Garden, Harvest }
 import ./helpers {
-  buy_and_plant, daughter_weights, day_at, october_garden, pass_until, row_from, spot_at,
+  buy_and_plant, date, daughter_weights, day_at, october_garden, pass_until, row_from, spot_at,
+  sunny_day_at,
 }
 
 test "lifting sorts the daughters into piles, once" {
@@ -84,4 +85,33 @@ test "an area that's inside out is refused" {
   var garden = october_garden()
   area = each(row_from(1, 0), Area { min_x: 0, min_y: 1, max_x: 0, max_y: 0 })
   expect garden.lift(area) fails :bad_area
+}
+
+// Grows a row of three bulbs until the first morning of a month in 2028.
+fn row_of_three(month: Int) -> Garden {
+  var garden = october_garden()
+  for x in [0, 12, 24] { _ = buy_and_plant(edit garden, 35_000, spot_at(x)) }
+  while garden.date() < date(2028, month, 1) {
+    garden.pass_day(sunny_day_at(if 3 <= garden.date().month <= 10 { 130 } else { 50 }))
+  }
+
+  garden
+}
+
+test "a bulb that's moved is lifted from its new spot, and not from its old one" {
+  var garden = row_of_three(7)
+  expect garden.lift(row_from(24, 24)) == Harvest { display: [9], growing_on: [10, 11] }
+  expect garden.lift(row_from(0, 0)) == Harvest { display: [3], growing_on: [4, 5] }
+  garden.plant(3, spot_at(24))
+  expect garden.lift(row_from(0, 0)) == Harvest { display: [], growing_on: [] }
+  expect garden.lift(row_from(12, 24)) == Harvest { display: [3, 6], growing_on: [7, 8] }
+}
+
+test "the daughters of plants in leaf are numbered in the order of the lifts" {
+  var garden = row_of_three(5)
+  expect garden.lift(row_from(24, 24)) == Harvest { display: [3], growing_on: [4, 5] }
+  expect garden.lift(row_from(0, 12)) == Harvest { display: [6, 9], growing_on: [7, 8, 10, 11] }
+  for (id, mother) in [(3, 2), (6, 0), (9, 1)] {
+    expect garden.record(id).mother == mother and garden.record(id).weight == 25_824
+  }
 }

@@ -447,6 +447,40 @@ static void test_keeping_660000_records_takes_time_in_proportion(void) {
   EXPECT(is_about_as_quick(time_keeping_a_field(110000), 20 * time_keeping_a_field(5500)));
 }
 
+static tulips_Harvest lift_around(tulips_Garden *garden, tulips_Spot spot, int64_t reach) {
+  tulips_Area area = {.min_x = spot.x - reach, .min_y = spot.y - reach, .max_x = spot.x + reach, .max_y = spot.y + reach};
+  tulips_HarvestOrProblem lifted = tulips_Garden_lift(garden, &area);
+  EXPECT(lifted.kind == tulips_HarvestOrProblem_ok);
+  return lifted.ok;
+}
+
+static tulips_Spot in_rows(int64_t n) { return (tulips_Spot){.x = n % 400 * 12, .y = n / 400 * 12, .depth = 15}; }
+
+static void test_lifting_100000_plants_one_by_one_takes_seconds(void) {
+  enum { PLANTS = 100000 };
+  tulips_Garden gardens[2] = {new_garden(2027, 10, 15)};
+  for (int n = 0; n < PLANTS; n++) {
+    tulips_Spot spot = in_rows(n);
+    tulips_Garden_plant(&gardens[0], tulips_Garden_buy(&gardens[0], &favorite, 35000).ok, &spot);
+  }
+
+  pass_days(&gardens[0], 260);
+  tulips_Garden_copy(&gardens[0], &gardens[1]);
+  for (int is_backward = 0; is_backward < 2; is_backward++) {
+    clock_t start = clock();
+    for (int i = 0; i < PLANTS; i++) {
+      int n = is_backward ? PLANTS - 1 - i : i;
+      tulips_Harvest harvest = lift_around(&gardens[is_backward], in_rows(n), 0);
+      EXPECT(harvest.display.size == 1 && harvest.display.data[0] == PLANTS + 3 * n && harvest.growing_on.size == 2);
+      EXPECT(harvest.growing_on.data[0] == PLANTS + 3 * n + 1 && harvest.growing_on.data[1] == PLANTS + 3 * n + 2);
+      tulips_drop_Harvest(&harvest);
+      EXPECT(clock() - start < 10 * CLOCKS_PER_SEC);
+    }
+
+    tulips_drop_Garden(&gardens[is_backward]);
+  }
+}
+
 int main(void) {
   test_a_mistake_keeps_the_garden();
   test_no_number_stops_a_call();
@@ -468,5 +502,6 @@ int main(void) {
   test_an_old_bed_is_as_quick_as_a_young_one();
   test_the_dead_slow_no_loaded_or_copied_garden();
   test_keeping_660000_records_takes_time_in_proportion();
+  test_lifting_100000_plants_one_by_one_takes_seconds();
   puts("The C tests passed.");
 }
