@@ -481,6 +481,74 @@ static void test_lifting_100000_plants_one_by_one_takes_seconds(void) {
   }
 }
 
+// Plants stand in rows of `columns`, and each row begins `slant` cm further along x than the last.
+typedef struct { int64_t columns, spacing, slant; } Field;
+
+static tulips_Spot spot_in(Field field, int64_t n) {
+  int64_t row = n / field.columns;
+  return (tulips_Spot){.x = n % field.columns * field.spacing + row * field.slant, .y = row * field.spacing, .depth = 15};
+}
+
+typedef enum { AS_GROWN, LOADED, COPIED } Origin;
+
+// Returns a field that was planted on 1 February, after so many hot days.
+static tulips_Garden grow_field(Field field, int plants, int days, Origin origin) {
+  tulips_Garden garden = new_garden(2028, 2, 1), copied;
+  tulips_Variety early = {.flowering_weight = 15000, .warmth_to_bloom = 1, .max_offsets = 2};
+  for (int n = 0; n < plants; n++) {
+    tulips_Spot spot = spot_in(field, n);
+    tulips_Garden_plant(&garden, tulips_Garden_buy(&garden, &early, 35000).ok, &spot);
+  }
+
+  tulips_Weather hot = {.outdoors = 600, .shed = 170, .sunshine = 360};
+  for (int day = 0; day < days; day++) tulips_Garden_pass_day(&garden, &hot);
+  if (origin == LOADED) reload(&garden);
+  if (origin != COPIED) return garden;
+  tulips_Garden_copy(&garden, &copied);
+  tulips_drop_Garden(&garden);
+  return copied;
+}
+
+// In a scattered order, lifts the ground around each plant and puts one of its bulbs back. Then lifts
+// the whole garden, and that bare ground once more for each plant. It frees the garden.
+static clock_t time_picking_over(tulips_Garden garden, Field field, int plants) {
+  clock_t start = clock();
+  for (int64_t i = 0; i < plants; i++) {
+    tulips_Spot spot = spot_in(field, i * 7919 % plants);
+    tulips_Harvest harvest = lift_around(&garden, spot, field.spacing / 2);
+    EXPECT(harvest.display.size + harvest.growing_on.size > 0);
+    int64_t id = harvest.display.size > 0 ? harvest.display.data[0] : harvest.growing_on.data[0];
+    EXPECT(tulips_Garden_plant(&garden, id, &spot).kind == tulips_NothingOrProblem_ok);
+    tulips_drop_Harvest(&harvest);
+  }
+
+  for (int i = 0; i <= plants; i++) {
+    tulips_Harvest harvest = lift_around(&garden, (tulips_Spot){0}, INT64_MAX);
+    EXPECT(harvest.display.size + harvest.growing_on.size == (size_t)(i == 0 ? plants : 0));
+    tulips_drop_Harvest(&harvest);
+  }
+
+  clock_t time = clock() - start;
+  tulips_drop_Garden(&garden);
+  return time;
+}
+
+static void test_the_rest_of_a_field_slows_no_lift(void) {
+  // A block, a single row, a single column, a diagonal, and plants that are 100 m apart.
+  static const Field fields[] = {{100, 12, 0}, {20000, 12, 0}, {1, 12, 0}, {1, 12, 12}, {100, 10000, 0}};
+  // The plants are then waiting, in leaf, and replaced by their daughters.
+  static const int days[] = {0, 5, 16};
+  for (size_t f = 0; f < sizeof fields / sizeof fields[0]; f++) {
+    for (size_t d = 0; d < sizeof days / sizeof days[0]; d++) {
+      for (Origin origin = AS_GROWN; origin <= COPIED; origin++) {
+        clock_t small = time_picking_over(grow_field(fields[f], 1000, days[d], origin), fields[f], 1000);
+        clock_t large = time_picking_over(grow_field(fields[f], 20000, days[d], origin), fields[f], 20000);
+        EXPECT(is_about_as_quick(large, 20 * small));
+      }
+    }
+  }
+}
+
 int main(void) {
   test_a_mistake_keeps_the_garden();
   test_no_number_stops_a_call();
@@ -502,6 +570,7 @@ int main(void) {
   test_an_old_bed_is_as_quick_as_a_young_one();
   test_the_dead_slow_no_loaded_or_copied_garden();
   test_keeping_660000_records_takes_time_in_proportion();
+  test_the_rest_of_a_field_slows_no_lift();
   test_lifting_100000_plants_one_by_one_takes_seconds();
   puts("The C tests passed.");
 }
