@@ -276,6 +276,17 @@ pub spec fn is_in(bulb: Bulb, area: Area) -> Bool {
     and area.min_y <= spot.y <= area.max_y
 }
 
+// The numbers are in order, with no repeats, and include that of every living bulb in the area.
+pub spec fn lists_all_in(ids: [BulbId], bulbs: [Bulb], area: Area) -> Bool {
+  (every id in ids { 0 <= id < bulbs.size })
+    and (every j in 0..ids.size {
+      every i in 0..j { ids[i] < ids[j] }
+    })
+    and every id, bulb in bulbs {
+      if is_alive(bulb) and is_in(bulb, area) { ids.has(id) }
+    }
+}
+
 // Lifting brings up the dormant bulbs that were in the area, and every daughter that it causes.
 pub spec fn is_dug_up(before: [Bulb], id: BulbId, area: Area) -> Bool {
   bulb = before.get(id) else return true

@@ -1,5 +1,6 @@
 // Follows individual tulip bulbs from one spring to the next, for a caller in C.
 
+import sorted
 import time { Date }
 import ./action_rules
 import ./bulb { Bulb, BulbId }
@@ -9,6 +10,7 @@ import ./family { Relative }
 import ./family_rules
 import ./food_rules
 import ./form_rules
+import ./ground { Ground }
 import ./limits
 import ./lineage
 import ./problem { Problem }
@@ -29,8 +31,10 @@ pub type Garden {
   bulbs: List<Bulb> = [],
   // Daily work starts here, so that it doesn't grow with the years. No bulb lives for two of them.
   first_living: Size = 0,
+  ground: Ground = Ground.new(),
 }
   claim rules.has_none_alive_before(@bulbs, @first_living)
+  claim @ground.covers(@bulbs)
   claim every bulb in @bulbs { rules.is_planted_if_in_leaf(bulb) }
   // **Summer.**
   claim every bulb in @bulbs { rules.waits_only_in_season(bulb, @today) }
@@ -263,6 +267,7 @@ export fn Garden.plant(edit self, id: BulbId, spot: Spot) fails Problem {
   if not @record(id).is_in_shed() { fail :not_in_shed }
   if not spot.is_valid() { fail :bad_spot }
   @bulbs[id].spot = spot
+  @ground.note_planting(id)
 }
 
 // Cuts off a bud, a flower or a seed pod, which saves the food that would have gone to seed. A bud
@@ -310,7 +315,8 @@ export fn Garden.cut_leaves(edit self, id: BulbId, count: Int) fails Problem {
 // Digs up every living bulb in an area, sorts them, and puts them in the shed. A plant that's still
 // in leaf stops earning, and yields the daughters that it can afford so far.
 export fn Garden.lift(edit self, area: Area) -> Harvest fails Problem {
-  claim never panics
+  // That's a sorted map's limit of 2^48 entries, and memory would run out first.
+  claim never panics except [sorted.SortedMap.count_one_more]
   claim rules.keeps_records(old @bulbs, @bulbs)
   claim @today == old @today and rules.gains_no_cold_or_food(old @bulbs, @bulbs)
   claim rules.adds_only_daughters(old @bulbs, @bulbs)
@@ -348,37 +354,51 @@ export fn Garden.lift(edit self, area: Area) -> Harvest fails Problem {
   }
 
   if not area.is_valid() { fail :bad_area }
-  @end_growth_in(area)
-  @dig_up(area)
+  var ids = @ground.take_out(@bulbs, @first_living, area)
+  first_daughter = @bulbs.size
+  end_growth_in(edit @bulbs, ids, area)
+  proof limits.lifting_keeps_all_within(old @bulbs, @bulbs, @today, area)
+  for id in first_daughter..@bulbs.size { ids.push(id) }
+  dig_up(edit @bulbs, ids, area)
 }
 
-fn Garden.end_growth_in(edit self, area: Area) {
-  claim rules.has_ended_growth(old @bulbs, @bulbs, area, old @bulbs.size)
+// In the middle of a lift the ground has forgotten bulbs that are still in it, so its two halves
+// can't be given the Garden.
+fn end_growth_in(edit bulbs: List<Bulb>, ids: [BulbId], area: Area) {
+  proved require rules.lists_all_in(ids, bulbs, area), rules.are_sound(bulbs)
+  proved require every bulb in bulbs { save_rules.can_be_divided(bulb) }
+  claim never panics
+  claim rules.are_sound(bulbs)
+  claim rules.has_ended_growth(old bulbs, bulbs, area, old bulbs.size)
 
-  spec before = @bulbs
-  for id in @first_living..@bulbs.size {
-    // The claim holds of the bulbs so far.
-    invariant rules.has_ended_growth(before, @bulbs, area, id)
+  spec before = bulbs
+  for at, id in ids {
+    // The claims hold of the bulbs so far.
+    invariant rules.are_sound(bulbs)
+    invariant rules.has_ended_growth(before, bulbs, area, ids.get(at) else before.size)
 
-    if @bulbs[id].stage is :in_leaf and @bulbs[id].lies_in(area) {
-      replace_by_daughters(edit @bulbs, id)
+    if bulbs[id].stage is :in_leaf and bulbs[id].lies_in(area) {
+      replace_by_daughters(edit bulbs, id)
     }
   }
-
-  proof limits.lifting_keeps_all_within(before, @bulbs, @today, area)
 }
 
-fn Garden.dig_up(edit self, area: Area) -> Harvest {
-  claim rules.has_dug_up(old @bulbs, @bulbs, area, @bulbs.size)
-  claim rules.has_sorted(old @bulbs, result, area, @bulbs.size)
+fn dig_up(edit bulbs: List<Bulb>, ids: [BulbId], area: Area) -> Harvest {
+  proved require rules.lists_all_in(ids, bulbs, area), rules.are_sound(bulbs)
+  claim never panics
+  claim rules.are_sound(bulbs)
+  claim rules.has_dug_up(old bulbs, bulbs, area, bulbs.size)
+  claim rules.has_sorted(old bulbs, result, area, bulbs.size)
   claim result.display.is_sorted() and result.growing_on.is_sorted()
 
-  spec before = @bulbs
+  spec before = bulbs
   var harvest = Harvest { display: [], growing_on: [] }
-  for id in @first_living..@bulbs.size {
-    invariant rules.has_dug_up(before, @bulbs, area, id)
+  for at, id in ids {
+    invariant rules.are_sound(bulbs)
+    invariant rules.has_dug_up(before, bulbs, area, ids.get(at) else before.size)
+    invariant rules.has_sorted(before, harvest, area, ids.get(at) else before.size)
 
-    edit bulb = @bulbs[id]
+    edit bulb = bulbs[id]
     if not (bulb.is_dormant() and bulb.lies_in(area)) { continue }
     bulb.spot = none
     if bulb.is_large_enough() { harvest.display.push(id) } else { harvest.growing_on.push(id) }

@@ -1,0 +1,169 @@
+// Where the bulbs lie, so that lifting a few of them doesn't mean going through them all.
+
+import sorted { SortedMap }
+import ./bulb { Bulb, BulbId }
+import ./rules
+import ./spot { Area }
+
+// A bulb's x, y and number.
+type Place = (Int, Int, BulbId)
+
+// Only lifting files bulbs, so days, planting and loading don't pay for it. A new Ground has filed
+// none, so it's right for any garden.
+pub type Ground {
+  // A bulb that dies stays here until its place is dug up, or the dead are cleared out.
+  places: SortedMap<Place, ()> = SortedMap.new(),
+  // These have yet to be filed: each bulb from this number on, and the older ones that were planted
+  // since the last lift.
+  first_unfiled: Size = 0,
+  replanted: List<BulbId> = [],
+}
+  claim @places.is_valid()
+  claim every entry in @places.entries() { 0 <= entry.key.2 < @first_unfiled }
+  claim every id in @replanted { 0 <= id < @first_unfiled }
+
+// Each living bulb in the ground is filed where it lies, or is due to be.
+pub spec fn Ground.covers(self, bulbs: [Bulb]) -> Bool {
+  @first_unfiled <= bulbs.size and every id, bulb in bulbs {
+    id >= @first_unfiled or @replanted.has(id) or is_filed(@places, bulb, id)
+  }
+}
+
+// It's filed, unless it's dead or in the shed.
+spec fn is_filed(places: SortedMap<Place, ()>, bulb: Bulb, id: BulbId) -> Bool {
+  if rules.is_alive(bulb) and bulb.spot is some(spot) {
+    places.has((spot.x, spot.y, id))
+  } else {
+    true
+  }
+}
+
+pub fn Ground.new() -> Ground { Ground {} }
+
+pub fn Ground.note_planting(edit self, id: BulbId) {
+  proved require id >= 0
+
+  if id < @first_unfiled { @replanted.push(id) }
+}
+
+// Forgets the bulbs in an area, and returns their numbers in order. Some of them may be dead.
+pub fn Ground.take_out(edit self, bulbs: [Bulb], first_living: Size, area: Area) -> List<BulbId> {
+  proved require @covers(bulbs), rules.has_none_alive_before(bulbs, first_living)
+  claim never panics except [sorted.SortedMap.count_one_more]
+  claim rules.lists_all_in(result, bulbs, area)
+  claim @first_unfiled == bulbs.size
+  claim every id, bulb in bulbs { rules.is_in(bulb, area) or is_filed(@places, bulb, id) }
+
+  // Starting again when most places are of the dead keeps an old garden as quick as a young one.
+  if @places.size > 2 * (bulbs.size - first_living) { self = Ground.new() }
+
+  var unfiled = replace(edit @replanted, [])
+  first_new = max(@first_unfiled, first_living)
+  for id in first_new..bulbs.size {
+    invariant every other in unfiled { 0 <= other < bulbs.size }
+    invariant every other in 0..id { unfiled.has(other) or is_filed(@places, bulbs[other], other) }
+
+    unfiled.push(id)
+  }
+
+  @first_unfiled = bulbs.size
+
+  var ids = take_filed(edit @places, area)
+  for at, id in unfiled {
+    invariant @places.is_valid()
+    invariant every entry in @places.entries() { 0 <= entry.key.2 < bulbs.size }
+    invariant every found in ids { 0 <= found < bulbs.size }
+    invariant every other, bulb in bulbs {
+      unfiled[at..].has(other) or is_listed_or_filed(ids, @places, bulb, other, area)
+    }
+
+    bulb = bulbs[id]
+    if bulb.is_alive() and bulb.spot is some(spot) {
+      if area.contains(spot) { ids.push(id) } else { _ = @places.put((spot.x, spot.y, id), ()) }
+    }
+  }
+
+  ids.sort()
+  ids.dedup()
+  ids
+}
+
+spec fn is_listed_or_filed(
+  ids: [BulbId],
+  places: SortedMap<Place, ()>,
+  bulb: Bulb,
+  id: BulbId,
+  area: Area,
+) -> Bool {
+  if rules.is_in(bulb, area) {
+    ids.has(id) or not rules.is_alive(bulb)
+  } else {
+    is_filed(places, bulb, id)
+  }
+}
+
+spec fn is_in(place: Place, area: Area) -> Bool {
+  area.min_x <= place.0 <= area.max_x and area.min_y <= place.1 <= area.max_y
+}
+
+fn take_filed(edit places: SortedMap<Place, ()>, area: Area) -> List<BulbId> {
+  proved require places.is_valid(), every entry in places.entries() { entry.key.2 >= 0 }
+  claim never panics
+  claim places.is_valid()
+  claim every place: Place {
+    places.has(place) == ((old places).has(place) and not is_in(place, area))
+  }
+
+  claim every place: Place {
+    if (old places).has(place) and is_in(place, area) { result.has(place.2) }
+  }
+
+  claim every id in result {
+    any entry in (old places).entries() { entry.key.2 == id }
+  }
+
+  found = places_in(places, area)
+  for at, place in found {
+    invariant places.is_valid()
+    invariant every other: Place {
+      places.has(other) == ((old places).has(other) and not found[..at].has(other))
+    }
+
+    _ = places.remove(place)
+  }
+
+  found.map(place => place.2)
+}
+
+// Goes up each x that has bulbs, and skips those that are below the area or above it.
+fn places_in(places: SortedMap<Place, ()>, area: Area) -> List<Place> {
+  proved require places.is_valid(), every entry in places.entries() { entry.key.2 >= 0 }
+  claim never panics
+  claim every place in result { places.has(place) and is_in(place, area) }
+  claim every entry in places.entries() {
+    if is_in(entry.key, area) { result.has(entry.key) }
+  }
+
+  var found = List<Place>()
+  var rest = places.iter().at_least((area.min_x, area.min_y, 0))
+  var last_x: Int? = none
+  while rest.next()?.key is some((x, y, id)) and x <= area.max_x {
+    invariant rest.is_valid() and not rest.is_reversed()
+    invariant every place in found { places.has(place) and is_in(place, area) }
+    invariant every entry in rest.entries() { places.has(entry.key) and entry.key.0 >= area.min_x }
+    invariant every entry in places.entries() {
+      if is_in(entry.key, area) { found.has(entry.key) or rest.entries().has(entry) }
+    }
+
+    if area.min_y <= y <= area.max_y {
+      found.push((x, y, id))
+    } else if x == last_x {
+      // Skipping costs more than a step, so a lone bulb is just stepped over.
+      rest = rest.at_least((x, if y < area.min_y { area.min_y } else { Int.max_value() }, 0))
+    }
+
+    last_x = x
+  }
+
+  found
+}
