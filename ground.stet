@@ -70,8 +70,6 @@ pub fn Ground.take_out(edit self, bulbs: [Bulb], first_living: Size, area: Area)
 
   var ids = take_filed(edit @places, area)
   for at, id in unfiled {
-    invariant @places.is_valid()
-    invariant every entry in @places.entries() { 0 <= entry.key.2 < bulbs.size }
     invariant every found in ids { 0 <= found < bulbs.size }
     invariant every other, bulb in bulbs {
       unfiled[at..].has(other) or is_listed_or_filed(ids, @places, bulb, other, area)

@@ -394,7 +394,6 @@ fn dig_up(edit bulbs: List<Bulb>, ids: [BulbId], area: Area) -> Harvest {
   spec before = bulbs
   var harvest = Harvest { display: [], growing_on: [] }
   for at, id in ids {
-    invariant rules.are_sound(bulbs)
     invariant rules.has_dug_up(before, bulbs, area, ids.get(at) else before.size)
     invariant rules.has_sorted(before, harvest, area, ids.get(at) else before.size)
 
