@@ -1,4 +1,7 @@
-import ./helpers { buy_and_plant, daughter_weights, october_garden, pass_until, spot_at }
+import ../variety { Variety }
+import ./helpers {
+  buy_and_plant, date, daughter_weights, dutch_day, favorite, october_garden, pass_until, spot_at,
+}
 
 // Returns what the middle bulb of three in a row passes on.
 fn food_at_spacing(spacing: Int) -> Int {
@@ -38,4 +41,31 @@ test "a neglected clump that's 17 cm deep or less doesn't flower again" {
 // NOTES.md asks the owner about this.
 test "a neglected clump that lies deeper goes on flowering" {
   expect late_flowers(each(20, 22, 25)) > 0
+}
+
+// As in hosts/c/demo.c, some years are milder than others.
+const mildness = [-12, 6, -4, 0, 13]
+
+// Leaves one bulb alone in the demo's weather, and returns its clump's flowers in each of the
+// years.
+fn flowers_of_clump(
+  depth: Int,
+  warmth_to_bloom: Int,
+  first_year: Int,
+  last_year: Int,
+) -> List<Int> {
+  var garden = october_garden()
+  garden.plant(garden.buy(Variety { ..favorite, warmth_to_bloom }, 35_000), spot_at(0, depth))
+  while garden.date() < date(last_year, 9, 1) {
+    var weather = dutch_day(garden.date())
+    weather.outdoors += mildness[garden.date().year % 5]
+    garden.pass_day(weather)
+  }
+
+  List.filled_by(last_year - first_year + 1, i => garden.blooms(first_year + i).size)
+}
+
+test "a neglected clump can flower again after decades, or swing from year to year" {
+  expect flowers_of_clump(17, 200, 2037, 2076) == List.filled(39, 0) + [2]
+  expect flowers_of_clump(21, 300, 2034, 2044) == [0, 4, 0, 5, 1, 5, 1, 6, 0, 7, 0]
 }
