@@ -23,6 +23,8 @@ dist/test
 compile hosts/c/demo.c
 dist/demo > dist/demo.txt
 diff test/demo.txt dist/demo.txt
+grep -A4 '^    Flowers from five bulbs' README.md | cut -c5- > dist/table.txt
+head -5 dist/demo.txt | diff dist/table.txt -
 
 readme_program 'Call it' > dist/first.c
 compile dist/first.c

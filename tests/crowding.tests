@@ -34,12 +34,11 @@ fn late_flowers(depth: Int) -> Int {
   garden.records().count(bulb => bulb.bloom is some(date) and date.year >= 2038)
 }
 
-test "a neglected clump that's 17 cm deep or less doesn't flower again" {
+test "in average weather, the favorite's clump at 17 cm or less has no flower from 2038 to 2087" {
   expect late_flowers(each(1..=17)) == 0
 }
 
-// NOTES.md asks the owner about this.
-test "a neglected clump that lies deeper goes on flowering" {
+test "in average weather, the favorite's clump at 20, 22 or 25 cm has flowers in those years" {
   expect late_flowers(each(20, 22, 25)) > 0
 }
 
@@ -68,4 +67,31 @@ fn flowers_of_clump(
 test "a neglected clump can flower again after decades, or swing from year to year" {
   expect flowers_of_clump(17, 200, 2037, 2076) == List.filled(39, 0) + [2]
   expect flowers_of_clump(21, 300, 2034, 2044) == [0, 4, 0, 5, 1, 5, 1, 6, 0, 7, 0]
+}
+
+const notes: [u8] = embed "../NOTES.md"
+const readme: [u8] = embed "../README.md"
+
+fn numbers_in(cell: Str) -> List<Int> {
+  cell.words().filter_map(word => word.trim_suffix(",").to_int())
+}
+
+test "each row of NOTES.md's table of clumps is true" {
+  text = notes.utf8_lossy()
+  rows = text.lines().filter(line => line.contains(" cm | "))
+  expect not rows.is_empty()
+  for row in rows {
+    [_, depth, warmth, years, flowers, _] =
+      row.split('|').map(cell => numbers_in(cell)) else panic("a row has four cells")
+    counts = flowers_of_clump(depth[0], warmth[0], years[0], years[years.size - 1])
+    expect counts
+      == if row.contains("each year") { List.filled(counts.size, flowers[0]) } else { flowers }
+  }
+}
+
+test "only that table says what a clump does at some depth" {
+  text = each(notes, readme).utf8_lossy().replace("\n- ", "\n\n")
+  expect text.split_text("\n\n")
+      .filter(passage => passage.contains("clump") and passage.contains(" cm"))
+    == []
 }
