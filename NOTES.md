@@ -39,8 +39,7 @@ None.
 - A bulb's cold is its number of days at 9 °C or below, from 1 September to the day that its shoot
   comes up. They needn't be in a row, and days in a cold shed count. A cooled bulb has its label's
   days as well.
-- The growth figures are those below. They aren't measured, but chosen so that a 35 g bulb in a Dutch
-  year flowers in April and leaves a bulb of its own size and two offsets.
+- The growth figures are those below. They aren't measured, but chosen to be plausible for Dutch tulips.
 - A bulb rests from when it's formed until 1 September, and counts no cold or warmth before then. So
   does an uncooled one that's bought from 1 May to 31 August, planted or not. One that's bought from
   1 September to 30 April is awake already. All of these start with no cold.
@@ -70,11 +69,20 @@ None.
   Under 300 mg of food makes no daughter.
 - A mother whose food is at least her variety's flowering weight stops before the first offset that
   would take her replacement below that weight. Leaving exactly that weight is allowed.
-- Some neglected clumps go on flowering, since their bulbs split too seldom to crowd themselves out.
-  In Dutch weather, that of a 35 g bulb that flowers at 15 g and makes two offsets stops if it's 17 cm
-  deep or less. From about 18 cm it can flower again decades later, and from 21 cm it keeps three or
-  four flowers a year. A variety that flowers at 12 g goes on even at 15 cm, and one with no offsets
-  always does.
+- A neglected clump may stop flowering, flower again decades later, or go on. Each row below is one
+  35 g bulb that's bought and planted on 15 October 2027, and then left alone in the demo's weather
+  (`weather_on` in hosts/c/demo.c). Its variety flowers at 15 g, needs 98 cold days, and makes at most
+  two offsets. The rows promise nothing of any other variety, weather, depth or year.
+
+  | Depth | Degree-days to bloom | Years | Flowers |
+  |-|-|-|-|
+  | 15 cm | 300 | 2028 to 2033 | 1, 1, 2, 3, 3, 1 |
+  | 15 cm | 300 | 2034 to 2087 | 0 each year |
+  | 17 cm | 200 | 2037 to 2075 | 0 each year |
+  | 17 cm | 200 | 2076 | 2 |
+  | 21 cm | 300 | 2034 to 2044 | 0, 4, 0, 5, 1, 5, 1, 6, 0, 7, 0 |
+  | 80 cm | 300 | 2028 to 2087 | 1 each year |
+
 - Lifting a plant in leaf ends its growth, and divides the food that it has so far in the same way.
   A dormant bulb that's lifted keeps its cold and warmth.
 - Inputs are refused outside these ranges, to catch wrong units: a bought or flowering weight of 1 mg
