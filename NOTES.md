@@ -1,45 +1,38 @@
 # Notes
 
-## Open questions about the spec
-None.
-
 ## Rules that must always hold
 1. A bulb flowers only if it was large enough and got the cold that its variety needs.
-2. Every daughter has exactly one mother, and is of her variety.
-3. Daughters never get more food than their mother had left and her leaves produced.
-4. Lifting loses no bulb: each one that's dug up is in exactly one pile, and the display pile has
+2. A bulb's cold is just the days on its label, if it was cooled, and those that it has had with me
+   since it woke. None of it is passed on to a daughter.
+3. From 1 June to 31 August, no bulb is waiting to sprout.
+4. A bloom date is the day that the flower opened, and a year's list has each of its flowers once.
+5. Every daughter has exactly one mother, and is of her variety. A family tree has its root and each
+   descendant once, and no other bulb.
+6. A plant earns just what its leaves produce, and never loses it. Her daughters get that and what she
+   had left, and never more. They get all of it, unless it's under 300 mg, which makes no daughter.
+   None is under 300 mg or heavier than the replacement.
+7. For the same variety and depth, more food never gives a mother fewer daughters that are large
+   enough to flower.
+8. Lifting loses no bulb: each one that's dug up is in exactly one pile, and the display pile has
    just those that are large enough to flower.
-5. My records are never rewritten: a bulb keeps its number, variety, weight, mother and bloom date.
-   One that's spent or dead never changes again.
-6. An action that's refused changes nothing, and a valid one is never refused.
-7. A plant earns just what its leaves produce, and never loses it. Her daughters get all of her food,
-   unless it's too little to make a bulb. None is under 300 mg or heavier than the replacement.
-8. A bloom date is the day that the flower opened, and a year's list has each of its flowers once.
-9. A family tree has its root and each descendant once, and no other bulb.
-10. Buying, planting or cutting one bulb changes no other.
-11. For the same variety and depth, more food never gives a mother fewer daughters that are large
-    enough to flower.
-12. From 1 June to 31 August, no bulb is waiting to sprout.
-13. Every garden can be saved and loaded again. Loaded or copied, it answers every later call just as
-    the original would, and nothing that I do to one affects the other.
-14. Whatever bytes it came from, a garden that loads keeps all of these rules, then and afterward. No
+9. My records are never rewritten: a bulb keeps its number, variety, weight, mother and bloom date.
+   One that's spent or dead never changes again. Buying, planting or cutting one bulb changes no other.
+10. An action that's refused changes nothing, and a valid one is never refused.
+11. Every garden can be saved and loaded again, and saves of version 1 load in every later release.
+    Loaded or copied, a garden answers every later call just as the original would, and nothing that I
+    do to one affects the other.
+12. Whatever bytes it came from, a garden that loads keeps all of these rules, then and afterward. No
     bytes abort the load, or any later call.
-15. A save that's cut short, added to, or changed in any one byte is refused.
-16. Saves of version 1 load in every later release.
-17. A cooled bulb's cold is just the days on its label and those that it has had with me. Its days
-    with me count only once it's awake.
-18. Cooling is never passed on to a daughter.
-19. With README's saving program, my file is always a whole save, and each run that exits with 0 has
+13. A save is refused if it's cut short, has bytes added at its end, or has any one byte changed.
+14. With README's saving program, my file is always a whole save, and each run that exits with 0 has
     moved it on by exactly one day.
 
 ## Other rules
 - The seasons follow the northern calendar. A southern garden has to shift its dates by six months.
 - A bulb is large enough to flower by its weight when it was formed or bought, since a tulip makes its
   flower in summer. What it burns in storage doesn't change that.
-- A bulb's cold is its number of days at 9 °C or below, from 1 September to the day that its shoot
-  comes up. They needn't be in a row, and days in a cold shed count. A cooled bulb has its label's
-  days as well.
-- The growth figures are those below. They aren't measured, but chosen to be plausible for Dutch tulips.
+- A cold day is one at 9 °C or below, up to the day that the shoot comes up. They needn't be in a row,
+  and days in a cold shed count.
 - A bulb rests from when it's formed until 1 September, and counts no cold or warmth before then. So
   does an uncooled one that's bought from 1 May to 31 August, planted or not. One that's bought from
   1 September to 30 April is awake already. All of these start with no cold.
@@ -66,9 +59,8 @@ None.
   don't stop that spring's flower.
 - A mother makes one offset for each 6 g + 0.4 g per cm of depth of her food, up to her variety's
   limit. Each in turn takes a fifth of what's left, rounded down, and the replacement gets the rest.
-  Under 300 mg of food makes no daughter.
-- A mother whose food is at least her variety's flowering weight stops before the first offset that
-  would take her replacement below that weight. Leaving exactly that weight is allowed.
+  If her food is at least her variety's flowering weight, she stops before the first offset that would
+  take her replacement below that weight. Leaving exactly that weight is allowed.
 - A neglected clump may stop flowering, flower again decades later, or go on. Each row below is one
   35 g bulb that's bought and planted on 15 October 2027, and then left alone in the demo's weather
   (`weather_on` in hosts/c/demo.c). Its variety flowers at 15 g, needs 98 cold days, and makes at most
@@ -83,8 +75,6 @@ None.
   | 21 cm | 300 | 2034 to 2044 | 0, 4, 0, 5, 1, 5, 1, 6, 0, 7, 0 |
   | 80 cm | 300 | 2028 to 2087 | 1 each year |
 
-- Lifting a plant in leaf ends its growth, and divides the food that it has so far in the same way.
-  A dormant bulb that's lifted keeps its cold and warmth.
 - Inputs are refused outside these ranges, to catch wrong units: a bought or flowering weight of 1 mg
   to 1 kg, a depth of 1 to 100 cm, a position within 100 km, -90 to 60 °C, 0 to 1,440 minutes of sun,
   0 to 365 cold days for a variety and 1 to 365 on a label, 1 to 1,000 degree-days to bloom, and 0 to
@@ -96,9 +86,13 @@ None.
 - A loaded record has to be within the ranges of the inputs, and within these limits of growth:
   - A shoot takes two days, so leaves and bloom dates fall from 3 February to 1 August. A bulb can be
     resting from 3 February, or from 1 May if it was bought, to the morning of 1 September.
-  - It has no more cold, warmth or earnings than the days so far could give, and has burned no more
-    than they could take. A day gives at most 60 degree-days, and under 3,900 mg. That makes 274 cold
-    days in a winter, 181 days in leaf, and no daughter over 1,411,800 mg.
+  - It has no more cold, warmth or earnings than its season so far could give, whenever it was bought,
+    or than a whole season could if it's spent or dead. A day gives at most 60 degree-days, and under
+    3,900 mg. That makes 274 cold days in a winter, 181 days in leaf, and no daughter over 1,411,800 mg.
+  - It may have burned a thousandth of its weight, rounded down, for each day that the earliest daughter
+    could have been dormant, even if it was bought later. That's each day since 3 February if it's
+    resting, 211 days and each since 1 September if it's waiting, and 485 days at any later stage. So a
+    bought bulb of 35 g that's resting on 1 May 2027 loads with up to 3,045 mg burned.
   - A record doesn't show its label, so any bought bulb may have up to 365 more cold days, unless it's
     resting in May. A daughter may not.
   - Its stage and its flower fit its warmth, and its leaves and reserves fit what sprouting leaves.

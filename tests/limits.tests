@@ -71,6 +71,18 @@ test "a waiting bulb has no more than its winter so far and a label could give i
   )
 }
 
+test "a dormant bulb may have burned as much as the earliest daughter, even if it was bought" {
+  bought = Bulb { variety: favorite, weight: 35_000, reserves: 35_000, stage: :resting }
+  (bulb, today, most) = each(
+    (bought, date(2027, 5, 1), 3045),
+    (Bulb { ..bought, stage: :waiting }, date(2027, 9, 11), (211 + 10) * 35),
+    (Bulb { ..bought, stage: :missed_spring }, date(2028, 6, 1), 485 * 35),
+  )
+
+  expect limits.allow(Bulb { ..bulb, reserves: 35_000 - most }, today)
+  expect not limits.allow(Bulb { ..bulb, reserves: 35_000 - most - 1 }, today)
+}
+
 test "at every stage, a bought bulb can have a label's cold and a daughter can't" {
   (waiting, january) = after_days(97)
   (in_leaf, april) = after_days(173)
