@@ -88,14 +88,17 @@ fn take_step(edit garden: Garden, edit diary: Diary, step: Step) {
   diary.note_new_bulbs(garden)
 }
 
-test "whatever she does, every cold day is counted and no food is lost" (steps: List<Step>) {
+// Starting in April lets even a short list of steps reach flowers and daughters.
+fn april_garden() -> (Garden, Diary) {
   var garden = october_garden(), diary = Diary {}
   for x in [0, 10] { _ = buy_and_plant(edit garden, 35_000, spot_at(x)) }
   diary.note_new_bulbs(garden)
+  for _ in 0..2 { take_step(edit garden, edit diary, :dutch_days(90)) }
+  (garden, diary)
+}
 
-  // Starting in April lets even a short list of steps reach flowers and daughters.
-  take_step(edit garden, edit diary, :dutch_days(90))
-  take_step(edit garden, edit diary, :dutch_days(90))
+test "whatever she does, every cold day is counted and no food is lost" (steps: List<Step>) {
+  var (garden, diary) = april_garden()
   for step in steps { take_step(edit garden, edit diary, step) }
 
   expect garden.records().map(bulb => bulb.cold_days) == diary.cold_days
@@ -109,11 +112,7 @@ test "whatever she does, every cold day is counted and no food is lost" (steps: 
 test "whatever she does, a garden that's loaded or copied after each step goes on alike" (
   steps: List<Step>,
 ) {
-  var garden = october_garden(), diary = Diary {}
-  for x in [0, 10] { _ = buy_and_plant(edit garden, 35_000, spot_at(x)) }
-  diary.note_new_bulbs(garden)
-  for _ in 0..2 { take_step(edit garden, edit diary, :dutch_days(90)) }
-
+  var (garden, diary) = april_garden()
   var twin = garden.copy(), twin_diary = copy diary
   for step in steps {
     twin = Garden.load(twin.save()).copy()

@@ -2,19 +2,21 @@ import time { Date }
 import ../tulips { Bloom, Garden }
 import ../variety { Variety }
 import ../weather { Weather }
-import ./helpers { date, daughter_weights, favorite, pass_days, row_from, spot_at, sunny_day_at }
+import ./helpers {
+  date, daughter_weights, favorite, pass_days, plain_day, row_from, spot_at, sunny_day_at,
+}
 
 const tagged = Variety { ..favorite, tag: 1 }
 
 fn january_garden() -> Garden { Garden.new(2028, 1, 1) }
 
-// Plants bulb 0 and passes the days until 1 July, at 5 °C for the first few and then at 13 °C.
+// Plants bulb 0 and passes plain days until 1 July, of which the first few are cold.
 // Returns the day on which it sprouted. 2 March is the 62nd.
 fn grow(edit garden: Garden, cold_days: Int = 62) -> Date? {
   garden.plant(0, spot_at(0))
   var sprouted: Date? = none
   for day, today in date(2028, 1, 1).through(date(2028, 6, 30)).list() {
-    garden.pass_day(sunny_day_at(if day < cold_days { 50 } else { 130 }))
+    garden.pass_day(plain_day(is_cold: day < cold_days))
     if sprouted is none and garden.record(0).stage is :in_leaf { sprouted = today }
   }
 

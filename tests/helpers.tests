@@ -57,11 +57,21 @@ pub fn daughter_weights(garden: Garden, id: BulbId) -> List<Int> {
 // Like day_at, with six hours of sun.
 pub fn sunny_day_at(outdoors: Int) -> Weather { Weather { ..day_at(outdoors), sunshine: 360 } }
 
-// Passes some or all of a season, which is the 260 days from 15 October.
-pub fn pass_season(edit garden: Garden, from_day: Int = 0, to_day: Int = 260) {
-  for day in from_day..to_day {
-    garden.pass_day(sunny_day_at(if day < 140 { 50 } else { 130 }))
+// Plain weather has just two kinds of day, at 5 °C and at 13 °C.
+pub fn plain_day(is_cold: Bool) -> Weather {
+  sunny_day_at(if is_cold { 50 } else { 130 })
+}
+
+// Passes plain days until the morning of the given one. Those from November to February are cold.
+pub fn pass_plain_days_until(edit garden: Garden, year: Int, month: Int, day: Int) {
+  while garden.date() < date(year, month, day) {
+    garden.pass_day(plain_day(is_cold: not 3 <= garden.date().month <= 10))
   }
+}
+
+// Passes some or all of a season, which is 260 plain days from 15 October. The first 140 are cold.
+pub fn pass_season(edit garden: Garden, from_day: Int = 0, to_day: Int = 260) {
+  for day in from_day..to_day { garden.pass_day(plain_day(is_cold: day < 140)) }
 }
 
 // The garden of the saves in these tests, with one bulb planted on the first day of the season.

@@ -1,8 +1,8 @@
 import ../spot { Area }
 import ../tulips { Garden, Harvest }
 import ./helpers {
-  buy_and_plant, date, daughter_weights, day_at, october_garden, pass_until, row_from, spot_at,
-  sunny_day_at,
+  buy_and_plant, daughter_weights, day_at, october_garden, pass_plain_days_until, pass_until,
+  row_from, spot_at,
 }
 
 test "lifting sorts the daughters into piles, once" {
@@ -91,10 +91,7 @@ test "an area that's inside out is refused" {
 fn row_of_three(month: Int) -> Garden {
   var garden = october_garden()
   for x in [0, 12, 24] { _ = buy_and_plant(edit garden, 35_000, spot_at(x)) }
-  while garden.date() < date(2028, month, 1) {
-    garden.pass_day(sunny_day_at(if 3 <= garden.date().month <= 10 { 130 } else { 50 }))
-  }
-
+  pass_plain_days_until(edit garden, 2028, month, 1)
   garden
 }
 
