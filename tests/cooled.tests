@@ -3,10 +3,8 @@ import ../tulips { Bloom, Garden }
 import ../variety { Variety }
 import ../weather { Weather }
 import ./helpers {
-  date, daughter_weights, favorite, pass_days, plain_day, row_from, spot_at, sunny_day_at,
+  date, daughter_weights, pass_days, plain_day, row_from, spot_at, sunny_day_at, tagged,
 }
-
-const tagged = Variety { ..favorite, tag: 1 }
 
 fn january_garden() -> Garden { Garden.new(2028, 1, 1) }
 

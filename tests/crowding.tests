@@ -1,6 +1,8 @@
+import ../spot { Spot }
 import ../variety { Variety }
 import ./helpers {
-  buy_and_plant, date, daughter_weights, dutch_day, favorite, october_garden, pass_until, spot_at,
+  buy_and_plant, date, daughter_weights, dutch_day, favorite, garden_of, october_garden,
+  pass_plain_days_until, pass_until, spot_at,
 }
 
 // Returns what the middle bulb of three in a row passes on.
@@ -14,6 +16,22 @@ fn food_at_spacing(spacing: Int) -> Int {
 test "closer neighbors leave a bulb less food" {
   expect food_at_spacing(0) < food_at_spacing(5) < food_at_spacing(10) < food_at_spacing(12)
   expect food_at_spacing(12) == food_at_spacing(500)
+}
+
+test "neighbors shade each other at any depth, and the deeper one is later to bloom and divide" {
+  var garden = garden_of([
+    Spot { x: -4, y: -4, depth: 15 },
+    Spot { x: 4, y: 4, depth: 25 },
+    Spot { x: 13, y: 12, depth: 15 },
+  ])
+
+  pass_plain_days_until(edit garden, 2028, 7, 1)
+  expect garden.blooms(2028).map(bloom => (bloom.bulb, bloom.date))
+    == [(0, date(2028, 3, 27)), (2, date(2028, 3, 27)), (1, date(2028, 3, 31))]
+  expect garden.records()[..3].map(mother => mother.first_daughter) == [3, 9, 6]
+  expect daughter_weights(garden, 0) == [30_772, 9616, 7692]
+  expect daughter_weights(garden, 1) == [30_406, 9501, 7601]
+  expect daughter_weights(garden, 2) == [32_242, 10_075, 8060]
 }
 
 test "a clump that's never lifted crowds itself until it stops flowering" {

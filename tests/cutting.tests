@@ -1,6 +1,7 @@
 import ../tulips { Garden }
 import ./helpers {
-  buy_and_plant, date, daughter_weights, october_garden, pass_season, pass_until, spot_at,
+  buy_and_plant, date, daughter_weights, garden_of, october_garden, pass_plain_days_until,
+  pass_season, pass_until, spot_at,
 }
 
 // Bulb 0 has been in flower for three days.
@@ -82,6 +83,32 @@ test "mowing the leaves in early spring costs next year's flower" {
   garden.cut_leaves(id, 4)
   pass_until(edit garden, 2029, 7, 1)
   expect garden.blooms(2029).is_empty()
+}
+
+test "a bud whose leaves are all cut, a few at a time, still opens" {
+  var garden = garden_of([spot_at(0)])
+  pass_plain_days_until(edit garden, 2028, 3, 10)
+  expect (garden.record(0).flower, garden.record(0).leaf_area) == (:bud, 29_864)
+  for (count, area_left) in [(1, 22_398), (1, 14_932), (2, 0)] {
+    garden.cut_leaves(0, count)
+    expect garden.record(0).leaf_area == area_left
+  }
+
+  expect garden.cut_leaves(0, 1) fails :no_such_leaves
+  pass_plain_days_until(edit garden, 2028, 7, 1)
+  expect garden.record(0).bloom == date(2028, 3, 27)
+  expect daughter_weights(garden, 0) == [11_384]
+}
+
+test "a plant that's too small to flower has just one leaf to cut" {
+  var garden = garden_of([spot_at(0)], weight: 10_000)
+  pass_plain_days_until(edit garden, 2028, 4, 1)
+  expect (garden.record(0).stage, garden.record(0).flower) == (:in_leaf, :too_small)
+  expect garden.cut_flower(0) fails :no_flower
+  expect garden.cut_leaves(0, 2) fails :no_such_leaves
+  garden.cut_leaves(0, 1)
+  pass_plain_days_until(edit garden, 2028, 7, 1)
+  expect daughter_weights(garden, 0) == [9872, 2468]
 }
 
 test "only what's there can be cut" {

@@ -13,6 +13,9 @@ pub const favorite = Variety {
   max_offsets: 2,
 }
 
+// The variety of the owner's cases, and of the stored saves.
+pub const tagged = Variety { ..favorite, tag: 1 }
+
 pub fn date(year: Int, month: Int, day: Int) -> Date {
   Date.of(year, month, day) else panic("a test names a real date")
 }
@@ -27,6 +30,13 @@ pub fn buy_and_plant(edit garden: Garden, weight: Int = 35_000, spot: Spot = spo
   id = garden.buy(favorite, weight)
   garden.plant(id, spot)
   id
+}
+
+// An October garden with a bulb of the tagged variety at each spot.
+pub fn garden_of(spots: [Spot], weight: Int = 35_000) -> Garden {
+  var garden = october_garden()
+  for spot in spots { garden.plant(garden.buy(tagged, weight), spot) }
+  garden
 }
 
 // A day at the given temperature, with a heated shed.
@@ -75,16 +85,7 @@ pub fn pass_season(edit garden: Garden, from_day: Int = 0, to_day: Int = 260) {
 }
 
 // The garden of the saves in these tests, with one bulb planted on the first day of the season.
-pub fn one_bulb_garden() -> Garden {
-  var garden = october_garden()
-  garden.plant(garden.buy(Variety { ..favorite, tag: 1 }, 35_000), Spot {
-    x: -20,
-    y: 30,
-    depth: 15,
-  })
-
-  garden
-}
+pub fn one_bulb_garden() -> Garden { garden_of([Spot { x: -20, y: 30, depth: 15 }]) }
 
 // Just the spot of that garden's bulb.
 pub const one_bulb_bed = Area { min_x: -20, min_y: 30, max_x: -20, max_y: 30 }

@@ -1,8 +1,8 @@
 import ../spot { Area }
 import ../tulips { Garden, Harvest }
 import ./helpers {
-  buy_and_plant, daughter_weights, day_at, october_garden, pass_plain_days_until, pass_until,
-  row_from, spot_at,
+  buy_and_plant, date, daughter_weights, day_at, garden_of, october_garden, pass_plain_days_until,
+  pass_until, row_from, spot_at, sunny_day_at,
 }
 
 test "lifting sorts the daughters into piles, once" {
@@ -64,6 +64,24 @@ test "a bulb that's moved in winter keeps its cold" {
   garden.plant(id, spot_at(50))
   pass_until(edit garden, 2028, 5, 1)
   expect garden.blooms(2028).size == 1
+}
+
+test "a bulb that's lifted in March keeps its warmth, and can come up in frost if it's set higher" {
+  var garden = garden_of([spot_at(0)])
+  pass_plain_days_until(edit garden, 2028, 3, 1)
+  expect garden.lift(row_from(0, 0)) == Harvest { display: [0], growing_on: [] }
+  for day in [1, 11] {
+    pass_plain_days_until(edit garden, 2028, 3, day)
+    expect (garden.record(0).cold_days, garden.record(0).warmth) == (121, 1450)
+  }
+
+  garden.plant(0, spot_at(0, depth: 5))
+  garden.pass_day(sunny_day_at(-50))
+  bulb = garden.record(0)
+  expect (bulb.stage, bulb.flower, bulb.cold_days) == (:in_leaf, :bud, 122)
+  pass_plain_days_until(edit garden, 2028, 7, 1)
+  expect garden.record(0).bloom == date(2028, 4, 4)
+  expect daughter_weights(garden, 0) == [32_290, 10_090, 8072]
 }
 
 test "with room and cold, the display pile is exactly what flowers next spring" {

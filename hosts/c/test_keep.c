@@ -126,6 +126,22 @@ static void test_a_link_is_followed_and_kept(void) {
   expect_a_refusal();
 }
 
+static void test_a_bad_save_is_refused_and_left_as_it_was(void) {
+  static const struct { const char *commands, *message; } cases[] = {
+    {"head -c -1 five.txt > bad.txt", "garden.txt: that save is damaged or incomplete\n"},
+    {": > bad.txt", "garden.txt: that isn't a saved tulip garden\n"},
+  };
+  write_garden("five.txt", 1, 5);
+  for (size_t i = 0; i < sizeof cases / sizeof cases[0]; i++) {
+    start_afresh();
+    shell(cases[i].commands);
+    shell("cp bad.txt home/garden.txt");
+    expect_a_refusal();
+    EXPECT(strcmp(text_of("message.txt"), cases[i].message) == 0);
+    shell("cmp bad.txt home/garden.txt");
+  }
+}
+
 // A way to keep a garden of 15 October 2027 in `file`, for runs in `home` and in `other_home`.
 typedef struct {
   const char *commands;  // These make it from five.txt, which is a save of five bulbs.
@@ -289,6 +305,7 @@ int main(int argc, char **argv) {
 
   test_two_shells_pass_a_day_for_each_run();
   test_two_first_runs_pass_two_days();
+  test_a_bad_save_is_refused_and_left_as_it_was();
   test_a_link_is_followed_and_kept();
   test_a_link_that_leads_to_no_file_is_refused();
   test_a_linked_file_that_goes_at_any_point_is_never_started_again();
