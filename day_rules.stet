@@ -126,7 +126,7 @@ pub spec fn dates_its_bloom(before: Bulb, after: Bulb, today: Date) -> Bool {
 // The rest describes the middle of a day, when each bulb has had its weather and ripe plants have
 // yet to die down. Only the helpers' claims use it.
 
-spec fn is_ripe(bulb: Bulb, today: Date) -> Bool {
+pub spec fn is_ripe(bulb: Bulb, today: Date) -> Bool {
   bulb.stage is :in_leaf
     and (today.month >= 8 or bulb.warmth >= 10 * (bulb.variety.warmth_to_bloom + 750))
 }
@@ -134,39 +134,4 @@ spec fn is_ripe(bulb: Bulb, today: Date) -> Bool {
 pub spec fn has_had_its_weather(before: Bulb, after: Bulb, today: Date, weather: Weather) -> Bool {
   by_evening = if is_ripe(after, today) { Bulb { ..after, stage: :spent } } else { after }
   is_a_day_older(before, by_evening, today, weather)
-}
-
-// Just the first `done` bulbs have had the day's weather, in the shade of that morning.
-pub spec fn have_had_their_weather(
-  before: [Bulb],
-  after: [Bulb],
-  today: Date,
-  weather: Weather,
-  done: Int,
-) -> Bool {
-  before.size == after.size and every id, bulb in before {
-    if id < done {
-      rules.is_sound_change(bulb, after[id])
-        and has_had_its_weather(bulb, after[id], today, weather)
-        and dates_its_bloom(bulb, after[id], today)
-        and after[id].earnings == bulb.earnings + food_rules.earned(before, bulb, weather)
-        and 0 <= after[id].earnings - bulb.earnings <= food_rules.most_earned(bulb, weather)
-        and (after[id].stage is not :spent or bulb.stage is :spent)
-    } else {
-      after[id] == bulb
-    }
-  }
-}
-
-// Among the first `done` bulbs, just those that were ripe have died down.
-pub spec fn has_ended_ripe_growth(before: [Bulb], after: [Bulb], today: Date, done: Int) -> Bool {
-  before.size <= after.size and every id, bulb in after {
-    if id >= before.size {
-      rules.is_just_formed(after, id)
-    } else if id < done and is_ripe(before[id], today) {
-      rules.has_died_down(before[id], bulb)
-    } else {
-      bulb == before[id]
-    }
-  }
 }

@@ -1,6 +1,8 @@
 // How a mother's food is shared among her daughters.
 
+import ./bulb { Bulb, BulbId }
 import ./rules
+import ./save_rules
 import ./variety { Milligrams, Variety }
 
 // Any less food than this makes no bulb at all.
@@ -43,3 +45,22 @@ pub fn divide(food: Milligrams, variety: Variety, depth: Int) -> List<Milligrams
 
 // A shallow bulb splits more readily, and a deep one keeps more for its replacement.
 fn food_per_offset(depth: Int) -> Milligrams { 6000 + 400 * depth }
+
+// Ends the life of a bulb that's in leaf. This is the only place where daughters are made.
+pub fn replace_by_daughters(edit bulbs: List<Bulb>, id: BulbId) {
+  require bulbs[id].stage is :in_leaf
+  proved require rules.are_sound(bulbs), save_rules.can_be_divided(bulbs[id])
+  claim never panics
+  claim rules.are_sound(bulbs)
+
+  mother = bulbs[id]
+  daughters = mother.daughter_weights().map(weight => mother.daughter(id, weight))
+  bulbs[id] = Bulb {
+    ..mother,
+    stage: :spent,
+    first_daughter: bulbs.size,
+    daughter_count: daughters.size,
+  }
+
+  bulbs.append(daughters)
+}

@@ -2,6 +2,7 @@
 
 import sorted { SortedMap }
 import ./bulb { Bulb, BulbId }
+import ./lifting
 import ./rules
 import ./spot { Area }
 
@@ -50,7 +51,7 @@ pub fn Ground.note_planting(edit self, id: BulbId) {
 pub fn Ground.take_out(edit self, bulbs: [Bulb], first_living: Size, area: Area) -> List<BulbId> {
   proved require @covers(bulbs), rules.has_none_alive_before(bulbs, first_living)
   claim never panics except [sorted.SortedMap.count_one_more]
-  claim rules.lists_all_in(result, bulbs, area)
+  claim lifting.lists_all_in(result, bulbs, area)
   claim @first_unfiled == bulbs.size
   claim every id, bulb in bulbs { rules.is_in(bulb, area) or is_filed(@places, bulb, id) }
 

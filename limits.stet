@@ -11,6 +11,7 @@ import time { Date }
 import ./bulb { Bulb }
 import ./day_rules
 import ./food_rules
+import ./lifting
 import ./rules
 import ./save_rules
 import ./spot { Area }

@@ -276,17 +276,6 @@ pub spec fn is_in(bulb: Bulb, area: Area) -> Bool {
     and area.min_y <= spot.y <= area.max_y
 }
 
-// The numbers are in order, with no repeats, and include that of every living bulb in the area.
-pub spec fn lists_all_in(ids: [BulbId], bulbs: [Bulb], area: Area) -> Bool {
-  (every id in ids { 0 <= id < bulbs.size })
-    and (every j in 0..ids.size {
-      every i in 0..j { ids[i] < ids[j] }
-    })
-    and every id, bulb in bulbs {
-      if is_alive(bulb) and is_in(bulb, area) { ids.has(id) }
-    }
-}
-
 // Lifting brings up the dormant bulbs that were in the area, and every daughter that it causes.
 pub spec fn is_dug_up(before: [Bulb], id: BulbId, area: Area) -> Bool {
   bulb = before.get(id) else return true
@@ -301,20 +290,6 @@ pub spec fn is_lifted_from(before: Bulb, after: Bulb, area: Area) -> Bool {
   after == Bulb { ..before, spot: none }
 }
 
-// Among the first `done` bulbs, just those that were in leaf in the area are now spent, and their
-// daughters lie there.
-pub spec fn has_ended_growth(before: [Bulb], after: [Bulb], area: Area, done: Int) -> Bool {
-  before.size <= after.size and every id, bulb in after {
-    if id >= before.size {
-      is_just_formed(after, id) and is_in(bulb, area)
-    } else if id < done and before[id].stage is :in_leaf and is_in(before[id], area) {
-      has_died_down(before[id], bulb)
-    } else {
-      bulb == before[id]
-    }
-  }
-}
-
 // A bulb that was dug up appears once, in the pile for its weight. Any other is in neither.
 pub spec fn is_in_its_pile(harvest: Harvest, id: BulbId, bulb: Bulb, is_dug_up: Bool) -> Bool {
   is_large = bulb.weight >= bulb.variety.flowering_weight
@@ -324,18 +299,4 @@ pub spec fn is_in_its_pile(harvest: Harvest, id: BulbId, bulb: Bulb, is_dug_up: 
 
 pub spec fn has_only_ids_below(harvest: Harvest, end: Int) -> Bool {
   harvest.display.all(id => 0 <= id < end) and harvest.growing_on.all(id => 0 <= id < end)
-}
-
-// Among the first `done` bulbs, just those that were dormant in the area have moved to the shed.
-pub spec fn has_dug_up(before: [Bulb], after: [Bulb], area: Area, done: Int) -> Bool {
-  before.size == after.size and every id, bulb in before {
-    after[id]
-      == if id < done and is_dug_up(before, id, area) { Bulb { ..bulb, spot: none } } else { bulb }
-  }
-}
-
-pub spec fn has_sorted(before: [Bulb], harvest: Harvest, area: Area, done: Int) -> Bool {
-  has_only_ids_below(harvest, done) and every id, bulb in before {
-    is_in_its_pile(harvest, id, bulb, id < done and is_dug_up(before, id, area))
-  }
 }

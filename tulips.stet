@@ -11,6 +11,8 @@ import ./family_rules
 import ./food_rules
 import ./form_rules
 import ./ground { Ground }
+import ./growth
+import ./lifting
 import ./limits
 import ./lineage
 import ./problem { Problem }
@@ -356,54 +358,13 @@ export fn Garden.lift(edit self, area: Area) -> Harvest fails Problem {
   if not area.is_valid() { fail :bad_area }
   var ids = @ground.take_out(@bulbs, @first_living, area)
   first_daughter = @bulbs.size
-  end_growth_in(edit @bulbs, ids, area)
+  lifting.end_growth_in(edit @bulbs, ids, area)
   proof limits.lifting_keeps_all_within(old @bulbs, @bulbs, @today, area)
+
+  // The plants that were in leaf have just left daughters, which the ground couldn't have listed.
+  // They lie in the area too, and they have the highest numbers, so the list stays in order.
   for id in first_daughter..@bulbs.size { ids.push(id) }
-  dig_up(edit @bulbs, ids, area)
-}
-
-// In the middle of a lift the ground has forgotten bulbs that are still in it, so its two halves
-// can't be given the Garden.
-fn end_growth_in(edit bulbs: List<Bulb>, ids: [BulbId], area: Area) {
-  proved require rules.lists_all_in(ids, bulbs, area), rules.are_sound(bulbs)
-  proved require every bulb in bulbs { save_rules.can_be_divided(bulb) }
-  claim never panics
-  claim rules.are_sound(bulbs)
-  claim rules.has_ended_growth(old bulbs, bulbs, area, old bulbs.size)
-
-  spec before = bulbs
-  for at, id in ids {
-    // The claims hold of the bulbs so far.
-    invariant rules.are_sound(bulbs)
-    invariant rules.has_ended_growth(before, bulbs, area, ids.get(at) else before.size)
-
-    if bulbs[id].stage is :in_leaf and bulbs[id].lies_in(area) {
-      replace_by_daughters(edit bulbs, id)
-    }
-  }
-}
-
-fn dig_up(edit bulbs: List<Bulb>, ids: [BulbId], area: Area) -> Harvest {
-  proved require rules.lists_all_in(ids, bulbs, area), rules.are_sound(bulbs)
-  claim never panics
-  claim rules.are_sound(bulbs)
-  claim rules.has_dug_up(old bulbs, bulbs, area, bulbs.size)
-  claim rules.has_sorted(old bulbs, result, area, bulbs.size)
-  claim result.display.is_sorted() and result.growing_on.is_sorted()
-
-  spec before = bulbs
-  var harvest = Harvest { display: [], growing_on: [] }
-  for at, id in ids {
-    invariant rules.has_dug_up(before, bulbs, area, ids.get(at) else before.size)
-    invariant rules.has_sorted(before, harvest, area, ids.get(at) else before.size)
-
-    edit bulb = bulbs[id]
-    if not (bulb.is_dormant() and bulb.lies_in(area)) { continue }
-    bulb.spot = none
-    if bulb.is_large_enough() { harvest.display.push(id) } else { harvest.growing_on.push(id) }
-  }
-
-  harvest
+  lifting.dig_up(edit @bulbs, ids, area)
 }
 
 // Takes every bulb through today's weather, and moves on to tomorrow.
@@ -462,107 +423,11 @@ export fn Garden.pass_day(edit self, weather: Weather) fails Problem {
   if not weather.is_valid() { fail :bad_weather }
   tomorrow = @today.plus_days(1) else fail :calendar_ended
   spec morning = @bulbs
-  pass_weather(edit @bulbs, @first_living, @today, weather)
-  end_ripe_growth(edit @bulbs, @first_living, @today)
+  growth.pass_weather(edit @bulbs, @first_living, @today, weather)
+  growth.end_ripe_growth(edit @bulbs, @first_living, @today)
   proof limits.a_day_keeps_all_within(morning, @bulbs, @today, tomorrow, weather)
   @today = tomorrow
   @skip_the_dead()
-}
-
-fn Garden.skip_the_dead(edit self) {
-  while @first_living < @bulbs.size and not @bulbs[@first_living].is_alive() { @first_living += 1 }
-}
-
-// In the middle of a day the records fit neither today's date nor tomorrow's, so its two halves
-// can't be given the Garden. They're inline because a day takes about 4% more work otherwise.
-inline fn pass_weather(
-  edit bulbs: List<Bulb>,
-  first_living: BulbId,
-  today: Date,
-  weather: Weather,
-) {
-  proved require rules.has_none_alive_before(bulbs, first_living), rules.are_sound(bulbs)
-  proved require weather.is_valid(), every bulb in bulbs { save_rules.has_sane_values(bulb, today) }
-  claim never panics except [Canopy.add, Canopy.shade_at, canopy.Clump.shade_on]
-  claim every bulb in bulbs { save_rules.can_be_divided(bulb) }
-  claim rules.are_sound(bulbs)
-  claim day_rules.have_had_their_weather(old bulbs, bulbs, today, weather, bulbs.size)
-
-  spec before = bulbs
-  canopy = canopy_of(bulbs, first_living)
-  for id in first_living..bulbs.size {
-    // The claim holds of the bulbs so far.
-    invariant day_rules.have_had_their_weather(before, bulbs, today, weather, id)
-
-    bulbs[id].pass_day(today, weather, canopy)
-  }
-}
-
-inline fn end_ripe_growth(edit bulbs: List<Bulb>, first_living: BulbId, today: Date) {
-  proved require rules.has_none_alive_before(bulbs, first_living), rules.are_sound(bulbs)
-  proved require every bulb in bulbs { save_rules.can_be_divided(bulb) }
-  claim never panics
-  claim rules.are_sound(bulbs)
-  claim day_rules.has_ended_ripe_growth(old bulbs, bulbs, today, old bulbs.size)
-
-  spec before = bulbs
-  for id in first_living..bulbs.size {
-    // The claims hold of the bulbs so far.
-    invariant rules.are_sound(bulbs)
-    invariant day_rules.has_ended_ripe_growth(before, bulbs, today, id)
-
-    if bulbs[id].is_ripe(today) { replace_by_daughters(edit bulbs, id) }
-  }
-}
-
-fn canopy_of(bulbs: [Bulb], first_living: BulbId) -> Canopy {
-  proved require rules.has_none_alive_before(bulbs, first_living)
-  proved require every bulb in bulbs {
-    rules.is_planted_if_in_leaf(bulb) and Size.of(bulb.leaf_area) is not none
-  }
-
-  claim never panics except [Canopy.add]
-  claim every spot: Spot {
-    result.shade_over(spot) == food_rules.shade_over(bulbs, spot)
-  }
-
-  proof food_rules.the_dead_cast_no_shade(bulbs[..first_living])
-  var canopy = Canopy.new()
-  for id in first_living..bulbs.size {
-    invariant every spot: Spot {
-      canopy.leaves_at(spot) == food_rules.leaves_at(bulbs[..id], spot.x, spot.y)
-    }
-
-    // The claim holds of the bulbs so far.
-    invariant every spot: Spot {
-      canopy.shade_over(spot) == food_rules.shade_over(bulbs[..id], spot)
-    }
-
-    proof food_rules.shade_of_one_more(bulbs, id)
-    bulb = bulbs[id]
-    if bulb.stage is :in_leaf { canopy.add(bulb.planted_spot(), bulb.leaf_area) }
-  }
-
-  canopy
-}
-
-// Ends the life of a bulb that's in leaf. This is the only place where daughters are made.
-fn replace_by_daughters(edit bulbs: List<Bulb>, id: BulbId) {
-  require bulbs[id].stage is :in_leaf
-  proved require rules.are_sound(bulbs), save_rules.can_be_divided(bulbs[id])
-  claim never panics
-  claim rules.are_sound(bulbs)
-
-  mother = bulbs[id]
-  daughters = mother.daughter_weights().map(weight => mother.daughter(id, weight))
-  bulbs[id] = Bulb {
-    ..mother,
-    stage: :spent,
-    first_daughter: bulbs.size,
-    daughter_count: daughters.size,
-  }
-
-  bulbs.append(daughters)
 }
 
 // Returns the flowers that opened in a year, earliest first, and by number within a day.
@@ -616,4 +481,8 @@ export fn Garden.family_tree(self, id: BulbId) -> List<Relative> fails Problem {
 
   if not 0 <= id < @bulbs.size { fail :unknown_bulb }
   family.tree(@bulbs, id)
+}
+
+fn Garden.skip_the_dead(edit self) {
+  while @first_living < @bulbs.size and not @bulbs[@first_living].is_alive() { @first_living += 1 }
 }

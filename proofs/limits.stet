@@ -192,7 +192,7 @@ spec fn was_in_leaf(bulbs: [Bulb], id: Int?) -> Bool {
 
 pub proof fn lifting_keeps_all_within(before: [Bulb], after: [Bulb], today: Date, area: Area) {
   require save_rules.could_be_a_garden(today, before), rules.are_sound(after)
-  require rules.has_ended_growth(before, after, area, before.size)
+  require lifting.has_ended_growth(before, after, area, before.size)
   claim save_rules.could_be_a_garden(today, after)
 
   prove every id in before.size..after.size { allow(after[id], today) } by {
