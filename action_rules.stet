@@ -3,6 +3,7 @@
 
 import time { Date }
 import ./bulb { Bulb, BulbId }
+import ./problem { Problem }
 import ./rules
 import ./spot { Spot }
 import ./variety { Milligrams, Variety }
@@ -31,29 +32,38 @@ pub spec fn is_possible_spot(spot: Spot) -> Bool {
     and 1 <= spot.depth <= 100
 }
 
-// A bought bulb lies in the shed. It's awake unless it's bought from 1 May to 31 August.
-pub spec fn is_just_bought(bulb: Bulb, variety: Variety, weight: Milligrams, today: Date) -> Bool {
-  rules.is_new(bulb)
-    and (bulb.variety, bulb.weight) == (variety, weight)
-    and bulb.mother is none
-    and bulb.spot is none
-    and bulb.stage == if 5 <= today.month <= 8 { :resting } else { :waiting }
+// The first problem that applies. Only a cooled bulb has a label.
+pub spec fn problem_with_purchase(
+  variety: Variety,
+  weight: Milligrams,
+  label_days: Int?,
+) -> Problem? {
+  if not is_possible_variety(variety) { return :bad_variety }
+  if not 1 <= weight <= 1_000_000 { return :bad_weight }
+  if label_days is some(days) and not 1 <= days <= 365 { return :bad_cold }
+  none
 }
 
-// A cooled bulb is like any other that's just been bought, but has its label's days. It's awake
-// unless it's bought from 1 June to 31 August.
-pub spec fn is_just_bought_cooled(
+// It adds the bulb with that number, and changes no other.
+pub spec fn adds_just_one(before: [Bulb], after: [Bulb], id: BulbId) -> Bool {
+  id == before.size and after.size == id + 1 and after[..id] == before
+}
+
+// A bought bulb lies in the shed, with no cold but its label's. It's awake unless it's bought from
+// 1 May to 31 August, or from 1 June to 31 August if it's cooled.
+pub spec fn is_just_bought(
   bulb: Bulb,
   variety: Variety,
   weight: Milligrams,
-  cold_days: Int,
+  label_days: Int?,
   today: Date,
 ) -> Bool {
+  first_resting_month = if label_days is none { 5 } else { 6 }
   rules.is_new(Bulb { ..bulb, cold_days: 0 })
-    and (bulb.variety, bulb.weight, bulb.cold_days) == (variety, weight, cold_days)
+    and (bulb.variety, bulb.weight, bulb.cold_days) == (variety, weight, label_days else 0)
     and bulb.mother is none
     and bulb.spot is none
-    and bulb.stage == if 6 <= today.month <= 8 { :resting } else { :waiting }
+    and bulb.stage == if first_resting_month <= today.month <= 8 { :resting } else { :waiting }
 }
 
 pub spec fn can_be_planted(bulb: Bulb) -> Bool {

@@ -10,7 +10,7 @@ import ./problem { Problem }
 import ./rules
 import ./save_rules
 import ./spot { Area, Spot }
-import ./variety { Milligrams, Variety }
+import ./variety { Milligrams, Variety, max_bought_weight }
 import ./weather { Weather, is_cold, is_last_day_of_spring, season_of }
 
 // Bulbs are numbered from 0, in the order that they were bought or formed.
@@ -82,16 +82,17 @@ const warmth_to_leaf_fall = 750
 // Leaves that are still green in August die down however cool the year has been.
 const last_month_in_leaf = 7
 
-// One that's sold from May to August is taken to be for the coming autumn.
-pub fn Bulb.bought(variety: Variety, weight: Milligrams, today: Date) -> Bulb {
-  stage: Stage = if 5 <= today.month <= 8 { :resting } else { :waiting }
-  Bulb { variety, weight, reserves: weight, stage }
-}
+// `label_days` is none unless the grower has cooled it.
+pub fn Bulb.bought(variety: Variety, weight: Milligrams, label_days: Int?, today: Date) -> Bulb
+    fails Problem {
+  if not variety.is_valid() { fail :bad_variety }
+  if not 1 <= weight <= max_bought_weight { fail :bad_weight }
+  if label_days is some(days) and not 1 <= days <= 365 { fail :bad_cold }
 
-// No bulb can be waiting in summer, so one that's sold then rests with its cold until autumn.
-pub fn Bulb.cooled(variety: Variety, weight: Milligrams, cold_days: Int, today: Date) -> Bulb {
-  stage: Stage = if season_of(today) is :summer { :resting } else { :waiting }
-  Bulb { variety, weight, reserves: weight, stage, cold_days }
+  // No bulb can be waiting in summer, and an uncooled one of May is taken to be for the autumn too.
+  is_resting = season_of(today) is :summer or today.month == 5 and label_days is none
+  stage: Stage = if is_resting { :resting } else { :waiting }
+  Bulb { variety, weight, reserves: weight, stage, cold_days: label_days else 0 }
 }
 
 // A daughter forms where her mother lay.

@@ -20,7 +20,7 @@ import ./rules
 import ./save_file
 import ./save_rules
 import ./spot { Area, Spot }
-import ./variety { Milligrams, Variety, max_bought_weight }
+import ./variety { Milligrams, Variety }
 import ./weather { Weather }
 
 // A rule that compares before and after is claimed on each export that edits a Garden, because the
@@ -188,25 +188,15 @@ export fn Garden.buy(edit self, variety: Variety, weight: Milligrams) -> BulbId 
   claim rules.keeps_records(old @bulbs, @bulbs)
   claim @today == old @today and rules.gains_no_cold_or_food(old @bulbs, @bulbs)
   claim if fails { identical(self, old self) }
-  claim if not action_rules.is_possible_variety(variety) {
-    fails :bad_variety
-  } else if not 1 <= weight <= 1_000_000 {
-    fails :bad_weight
+  claim if action_rules.problem_with_purchase(variety, weight, none) is some(problem) {
+    fails problem
   } else {
     succeeds
+      and action_rules.adds_just_one(old @bulbs, @bulbs, result)
+      and action_rules.is_just_bought(@bulbs[result], variety, weight, none, @today)
   }
 
-  // It adds that one bulb, and changes no other.
-  claim if succeeds {
-    result == old @bulbs.size
-      and @bulbs.size == result + 1
-      and @bulbs[..result] == old @bulbs
-      and action_rules.is_just_bought(@bulbs[result], variety, weight, @today)
-  }
-
-  if not variety.is_valid() { fail :bad_variety }
-  if not 1 <= weight <= max_bought_weight { fail :bad_weight }
-  @bulbs.push(Bulb.bought(variety, weight, @today))
+  @bulbs.push(Bulb.bought(variety, weight, none, @today))
   @bulbs.size - 1
 }
 
@@ -223,28 +213,15 @@ export fn Garden.buy_cooled(
   claim rules.keeps_records(old @bulbs, @bulbs)
   claim @today == old @today
   claim if fails { identical(self, old self) }
-  claim if not action_rules.is_possible_variety(variety) {
-    fails :bad_variety
-  } else if not 1 <= weight <= 1_000_000 {
-    fails :bad_weight
-  } else if not 1 <= cold_days <= 365 {
-    fails :bad_cold
+  claim if action_rules.problem_with_purchase(variety, weight, cold_days) is some(problem) {
+    fails problem
   } else {
     succeeds
+      and action_rules.adds_just_one(old @bulbs, @bulbs, result)
+      and action_rules.is_just_bought(@bulbs[result], variety, weight, cold_days, @today)
   }
 
-  // It adds that one bulb, and changes no other.
-  claim if succeeds {
-    result == old @bulbs.size
-      and @bulbs.size == result + 1
-      and @bulbs[..result] == old @bulbs
-      and action_rules.is_just_bought_cooled(@bulbs[result], variety, weight, cold_days, @today)
-  }
-
-  if not variety.is_valid() { fail :bad_variety }
-  if not 1 <= weight <= max_bought_weight { fail :bad_weight }
-  if not 1 <= cold_days <= 365 { fail :bad_cold }
-  @bulbs.push(Bulb.cooled(variety, weight, cold_days, @today))
+  @bulbs.push(Bulb.bought(variety, weight, cold_days, @today))
   @bulbs.size - 1
 }
 
