@@ -115,17 +115,12 @@ pub fn Bulb.pass_day(edit self, today: Date, weather: Weather, canopy: Canopy) {
   claim rules.is_sound_change(old self, self)
   claim day_rules.has_had_its_weather(old self, self, today, weather)
   claim day_rules.dates_its_bloom(old self, self, today)
-  claim @earnings == old @earnings or rules.has_green_leaves(old self)
-  claim 0 <= @earnings - old @earnings <= food_rules.most_earned(old self, weather)
   claim @earnings - old @earnings
     == if old @spot is some(spot) {
       food_rules.earned_in_shade(old self, canopy.shade_over(spot), weather)
     } else {
       0
     }
-
-  claim @cold_days == old @cold_days
-    or @cold_days == old @cold_days + 1 and rules.lay_in_the_cold(self, weather)
 
   if @stage is :in_leaf {
     @earn(weather, canopy)

@@ -45,8 +45,21 @@ spec fn is_wintering(bulb: Bulb, today: Date) -> Bool {
 }
 
 spec fn cold_days_after(bulb: Bulb, today: Date, weather: Weather) -> Int {
-  is_counted = is_wintering(bulb, today) and rules.lay_in_the_cold(bulb, weather)
+  is_counted = is_wintering(bulb, today) and lay_in_the_cold(bulb, weather)
   bulb.cold_days + if is_counted { 1 } else { 0 }
+}
+
+// Says whether the bulb spent this day at 9 °C or below.
+spec fn lay_in_the_cold(bulb: Bulb, weather: Weather) -> Bool {
+  if bulb.spot is none { weather.shed <= 90 } else { weather.outdoors <= 90 }
+}
+
+// This checks the rule, and so any code that follows it. A bulb gains at most one cold day, and
+// only if it really was cold.
+pub proof fn no_cold_is_made_up(before: Bulb, after: Bulb, today: Date, weather: Weather) {
+  require is_a_day_older(before, after, today, weather)
+  claim after.cold_days == before.cold_days
+    or after.cold_days == before.cold_days + 1 and lay_in_the_cold(after, weather)
 }
 
 spec fn is_pushing_a_shoot(bulb: Bulb, today: Date) -> Bool {

@@ -27,10 +27,15 @@ pub spec fn produced(leaf_area: Int, shade: Int, weather: Weather) -> Int {
   leaf_area * (120 + weather.sunshine) * 25_000 / (25_000 + shade) / 10_000
 }
 
-// The most that a bulb could earn in a day, with nothing in its way. Frost allows nothing.
-pub spec fn most_earned(bulb: Bulb, weather: Weather) -> Int {
-  if bulb.stage is not :in_leaf or weather.outdoors <= 0 { return 0 }
-  bulb.leaf_area * (120 + weather.sunshine) / 10_000
+// This checks the rule, and so any code that follows it. In any shade, a bulb earns nothing in
+// frost or without green leaves, loses nothing, and makes no more than full light would give.
+pub proof fn no_food_is_made_up(bulb: Bulb, shade: Int, weather: Weather) {
+  require bulb.leaf_area >= 0, weather.sunshine >= 0
+
+  spec food = earned_in_shade(bulb, shade, weather)
+
+  claim if bulb.stage is not :in_leaf or bulb.leaf_area == 0 or weather.outdoors <= 0 { food == 0 }
+  claim 0 <= food <= bulb.leaf_area * (120 + weather.sunshine) / 10_000
 }
 
 // The area of the green leaves that grow at one point.

@@ -101,7 +101,6 @@ spec fn have_had_their_weather(
         and day_rules.has_had_its_weather(bulb, after[id], today, weather)
         and day_rules.dates_its_bloom(bulb, after[id], today)
         and after[id].earnings == bulb.earnings + food_rules.earned(before, bulb, weather)
-        and 0 <= after[id].earnings - bulb.earnings <= food_rules.most_earned(bulb, weather)
         and (after[id].stage is not :spent or bulb.stage is :spent)
     } else {
       after[id] == bulb

@@ -8,7 +8,6 @@ import ./bulb { Bulb, BulbId }
 import ./spot { Area }
 import ./tulips { Harvest }
 import ./variety { Variety }
-import ./weather { Weather }
 
 // A bulb has a flower only if it was large enough and had its cold, and every such bulb that has
 // sprouted has one.
@@ -27,16 +26,9 @@ pub spec fn flowers_by_the_rule(bulb: Bulb) -> Bool {
 
 spec fn has_sprouted(bulb: Bulb) -> Bool { bulb.stage is :in_leaf | :spent }
 
-// Says whether the bulb spent this day at 9 °C or below.
-pub spec fn lay_in_the_cold(bulb: Bulb, weather: Weather) -> Bool {
-  if bulb.spot is none { weather.shed <= 90 } else { weather.outdoors <= 90 }
-}
-
 pub spec fn cold_days_of(bulbs: [Bulb], id: BulbId) -> Int { bulbs.get(id)?.cold_days else 0 }
 
 pub spec fn earnings_of(bulbs: [Bulb], id: BulbId) -> Int { bulbs.get(id)?.earnings else 0 }
-
-pub spec fn has_green_leaves(bulb: Bulb) -> Bool { bulb.stage is :in_leaf and bulb.leaf_area > 0 }
 
 spec fn lists_as_daughter(mother: Bulb, id: BulbId) -> Bool {
   mother.first_daughter <= id < mother.first_daughter + mother.daughter_count

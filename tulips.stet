@@ -371,29 +371,10 @@ export fn Garden.pass_day(edit self, weather: Weather) fails Problem {
   // **Bloom dates.** A bloom date is the day on which the bud opened.
   claim every id, bulb in old @bulbs { day_rules.dates_its_bloom(bulb, @bulbs[id], old @today) }
 
-  // **Flowering.** A bulb gains at most one cold day, and only if it really was cold.
-  claim every id, bulb in @bulbs {
-    gained = bulb.cold_days - rules.cold_days_of(old @bulbs, id)
-    gained == 0 or gained == 1 and rules.lay_in_the_cold(bulb, weather)
-  }
-
-  // **Food.** A bulb that had no green leaves earns nothing.
-  claim every id, bulb in @bulbs {
-    bulb.earnings == rules.earnings_of(old @bulbs, id)
-      or (old @bulbs).get(id) is some(before) and rules.has_green_leaves(before)
-  }
-
-  // Each bulb earns just what its leaves produced, in that morning's shade.
+  // **Earnings.** Each bulb earns just what its leaves produced, in that morning's shade.
   claim if succeeds {
     every id, bulb in old @bulbs {
       @bulbs[id].earnings == bulb.earnings + food_rules.earned(old @bulbs, bulb, weather)
-    }
-  }
-
-  // None loses what it had earned, earns in frost, or makes more than the day's light allows.
-  claim if succeeds {
-    every id, bulb in old @bulbs {
-      0 <= @bulbs[id].earnings - bulb.earnings <= food_rules.most_earned(bulb, weather)
     }
   }
 
