@@ -2,16 +2,18 @@
 
 import time { Date }
 import ./canopy { Canopy }
-import ./day_rules
 import ./division
-import ./food_rules
 import ./light
 import ./problem { Problem }
-import ./rules
-import ./save_rules
 import ./spot { Area, Spot }
 import ./variety { Milligrams, Variety, max_bought_weight }
 import ./weather { Weather, is_cold, is_last_day_of_spring, season_of }
+import ./rules/day_rules
+import ./rules/flower_rules
+import ./rules/food_rules
+import ./rules/light_rules
+import ./rules/range_rules
+import ./rules/record_rules
 
 // Bulbs are numbered from 0, in the order that they were bought or formed.
 pub type BulbId = Int
@@ -109,15 +111,17 @@ pub fn Bulb.planted_spot(self) -> Spot { @spot else panic("a bulb in leaf is in 
 fn Bulb.has_had_its_cold(self) -> Bool { @cold_days >= @variety.cold_days }
 
 pub fn Bulb.pass_day(edit self, today: Date, weather: Weather, canopy: Canopy) {
-  proved require weather.is_valid(), rules.flowers_by_the_rule(self), rules.has_sound_stores(self)
-  proved require save_rules.has_sane_values(self, today), rules.is_planted_if_in_leaf(self)
+  proved require weather.is_valid(),
+    flower_rules.flowers_by_the_rule(self),
+    food_rules.has_sound_stores(self)
+  proved require range_rules.has_sane_values(self, today), record_rules.is_planted_if_in_leaf(self)
   claim never panics except [Canopy.shade_at, canopy.Clump.shade_on]
-  claim rules.is_sound_change(old self, self)
+  claim record_rules.is_sound_change(old self, self)
   claim day_rules.has_had_its_weather(old self, self, today, weather)
   claim day_rules.dates_its_bloom(old self, self, today)
   claim @earnings - old @earnings
     == if old @spot is some(spot) {
-      food_rules.earned_in_shade(old self, canopy.shade_over(spot), weather)
+      light_rules.earned_in_shade(old self, canopy.shade_over(spot), weather)
     } else {
       0
     }

@@ -2,8 +2,8 @@
 
 part proofs/canopy
 
-import ./food_rules
 import ./spot { Spot }
+import ./rules/light_rules
 
 // Plants that are this many centimeters apart don't shade each other.
 const reach = 12
@@ -32,7 +32,7 @@ pub fn Canopy.add(edit self, spot: Spot, leaf_area: Size) {
 
   claim every other: Spot {
     @shade_over(other)
-      == (old self).shade_over(other) + food_rules.extra_shade(had, leaf_area, spot, other)
+      == (old self).shade_over(other) + light_rules.extra_shade(had, leaf_area, spot, other)
   } by {
     one_square_changes(old self, self, spot, leaf_area, other)
   }
@@ -68,7 +68,7 @@ pub fn Canopy.shade_at(self, spot: Spot) -> Size {
 }
 
 fn Clump.shade_on(self, spot: Spot) -> Size {
-  claim result == food_rules.shade_cast(@leaf_area, @x - spot.x, @y - spot.y)
+  claim result == light_rules.shade_cast(@leaf_area, @x - spot.x, @y - spot.y)
 
   (dx, dy) = (@x - spot.x, @y - spot.y)
   overlap = reach * reach - dx * dx - dy * dy
@@ -104,5 +104,5 @@ spec fn Canopy.shade_from_column(self, column: Int, spot: Spot) -> Int {
 
 spec fn Canopy.shade_from_square(self, column: Int, row: Int, spot: Spot) -> Int {
   @clumps_in(column, row)
-    .sum(clump => food_rules.shade_cast(clump.leaf_area, clump.x - spot.x, clump.y - spot.y))
+    .sum(clump => light_rules.shade_cast(clump.leaf_area, clump.x - spot.x, clump.y - spot.y))
 }

@@ -3,8 +3,9 @@
 import sorted { SortedMap }
 import ./bulb { Bulb, BulbId }
 import ./lifting
-import ./rules
 import ./spot { Area }
+import ./rules/lift_rules
+import ./rules/record_rules
 
 // A bulb's x, y and number.
 type Place = (Int, Int, BulbId)
@@ -32,7 +33,7 @@ pub spec fn Ground.covers(self, bulbs: [Bulb]) -> Bool {
 
 // It's filed, unless it's dead or in the shed.
 spec fn is_filed(places: SortedMap<Place, ()>, bulb: Bulb, id: BulbId) -> Bool {
-  if rules.is_alive(bulb) and bulb.spot is some(spot) {
+  if record_rules.is_alive(bulb) and bulb.spot is some(spot) {
     places.has((spot.x, spot.y, id))
   } else {
     true
@@ -49,11 +50,11 @@ pub fn Ground.note_planting(edit self, id: BulbId) {
 
 // Forgets the bulbs in an area, and returns their numbers in order. Some of them may be dead.
 pub fn Ground.take_out(edit self, bulbs: [Bulb], first_living: Size, area: Area) -> List<BulbId> {
-  proved require @covers(bulbs), rules.has_none_alive_before(bulbs, first_living)
+  proved require @covers(bulbs), record_rules.has_none_alive_before(bulbs, first_living)
   claim never panics except [sorted.SortedMap.count_one_more]
   claim lifting.lists_all_in(result, bulbs, area)
   claim @first_unfiled == bulbs.size
-  claim every id, bulb in bulbs { rules.is_in(bulb, area) or is_filed(@places, bulb, id) }
+  claim every id, bulb in bulbs { lift_rules.is_in(bulb, area) or is_filed(@places, bulb, id) }
 
   // Starting again when most places are of the dead keeps an old garden as quick as a young one.
   if @places.size > 2 * (bulbs.size - first_living) { self = Ground.new() }
@@ -94,8 +95,8 @@ spec fn is_listed_or_filed(
   id: BulbId,
   area: Area,
 ) -> Bool {
-  if rules.is_in(bulb, area) {
-    ids.has(id) or not rules.is_alive(bulb)
+  if lift_rules.is_in(bulb, area) {
+    ids.has(id) or not record_rules.is_alive(bulb)
   } else {
     is_filed(places, bulb, id)
   }

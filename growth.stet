@@ -4,13 +4,14 @@
 import time { Date }
 import ./bulb { Bulb, BulbId }
 import ./canopy { Canopy }
-import ./day_rules
 import ./division
-import ./food_rules
-import ./rules
-import ./save_rules
 import ./spot { Spot }
 import ./weather { Weather }
+import ./rules/day_rules
+import ./rules/descent_rules
+import ./rules/light_rules
+import ./rules/range_rules
+import ./rules/record_rules
 
 // Gives each bulb the day's weather, in the shade of that morning.
 pub inline fn pass_weather(
@@ -19,11 +20,13 @@ pub inline fn pass_weather(
   today: Date,
   weather: Weather,
 ) {
-  proved require rules.has_none_alive_before(bulbs, first_living), rules.are_sound(bulbs)
-  proved require weather.is_valid(), every bulb in bulbs { save_rules.has_sane_values(bulb, today) }
+  proved require record_rules.has_none_alive_before(bulbs, first_living),
+    record_rules.are_sound(bulbs)
+  proved require weather.is_valid(),
+    every bulb in bulbs { range_rules.has_sane_values(bulb, today) }
   claim never panics except [Canopy.add, Canopy.shade_at, canopy.Clump.shade_on]
-  claim every bulb in bulbs { save_rules.can_be_divided(bulb) }
-  claim rules.are_sound(bulbs)
+  claim every bulb in bulbs { range_rules.can_be_divided(bulb) }
+  claim record_rules.are_sound(bulbs)
   claim have_had_their_weather(old bulbs, bulbs, today, weather, bulbs.size)
 
   spec before = bulbs
@@ -38,16 +41,17 @@ pub inline fn pass_weather(
 
 // Replaces each plant whose leaves die down today by its daughters.
 pub inline fn end_ripe_growth(edit bulbs: List<Bulb>, first_living: BulbId, today: Date) {
-  proved require rules.has_none_alive_before(bulbs, first_living), rules.are_sound(bulbs)
-  proved require every bulb in bulbs { save_rules.can_be_divided(bulb) }
+  proved require record_rules.has_none_alive_before(bulbs, first_living),
+    record_rules.are_sound(bulbs)
+  proved require every bulb in bulbs { range_rules.can_be_divided(bulb) }
   claim never panics
-  claim rules.are_sound(bulbs)
+  claim record_rules.are_sound(bulbs)
   claim has_ended_ripe_growth(old bulbs, bulbs, today, old bulbs.size)
 
   spec before = bulbs
   for id in first_living..bulbs.size {
     // The claims hold of the bulbs so far.
-    invariant rules.are_sound(bulbs)
+    invariant record_rules.are_sound(bulbs)
     invariant has_ended_ripe_growth(before, bulbs, today, id)
 
     if bulbs[id].is_ripe(today) { division.replace_by_daughters(edit bulbs, id) }
@@ -55,29 +59,29 @@ pub inline fn end_ripe_growth(edit bulbs: List<Bulb>, first_living: BulbId, toda
 }
 
 fn canopy_of(bulbs: [Bulb], first_living: BulbId) -> Canopy {
-  proved require rules.has_none_alive_before(bulbs, first_living)
+  proved require record_rules.has_none_alive_before(bulbs, first_living)
   proved require every bulb in bulbs {
-    rules.is_planted_if_in_leaf(bulb) and Size.of(bulb.leaf_area) is not none
+    record_rules.is_planted_if_in_leaf(bulb) and Size.of(bulb.leaf_area) is not none
   }
 
   claim never panics except [Canopy.add]
   claim every spot: Spot {
-    result.shade_over(spot) == food_rules.shade_over(bulbs, spot)
+    result.shade_over(spot) == light_rules.shade_over(bulbs, spot)
   }
 
-  proof food_rules.the_dead_cast_no_shade(bulbs[..first_living])
+  proof light_rules.the_dead_cast_no_shade(bulbs[..first_living])
   var canopy = Canopy.new()
   for id in first_living..bulbs.size {
     invariant every spot: Spot {
-      canopy.leaves_at(spot) == food_rules.leaves_at(bulbs[..id], spot.x, spot.y)
+      canopy.leaves_at(spot) == light_rules.leaves_at(bulbs[..id], spot.x, spot.y)
     }
 
     // The claim holds of the bulbs so far.
     invariant every spot: Spot {
-      canopy.shade_over(spot) == food_rules.shade_over(bulbs[..id], spot)
+      canopy.shade_over(spot) == light_rules.shade_over(bulbs[..id], spot)
     }
 
-    proof food_rules.shade_of_one_more(bulbs, id)
+    proof light_rules.shade_of_one_more(bulbs, id)
     bulb = bulbs[id]
     if bulb.stage is :in_leaf { canopy.add(bulb.planted_spot(), bulb.leaf_area) }
   }
@@ -97,10 +101,10 @@ spec fn have_had_their_weather(
 ) -> Bool {
   before.size == after.size and every id, bulb in before {
     if id < done {
-      rules.is_sound_change(bulb, after[id])
+      record_rules.is_sound_change(bulb, after[id])
         and day_rules.has_had_its_weather(bulb, after[id], today, weather)
         and day_rules.dates_its_bloom(bulb, after[id], today)
-        and after[id].earnings == bulb.earnings + food_rules.earned(before, bulb, weather)
+        and after[id].earnings == bulb.earnings + light_rules.earned(before, bulb, weather)
         and (after[id].stage is not :spent or bulb.stage is :spent)
     } else {
       after[id] == bulb
@@ -112,9 +116,9 @@ spec fn have_had_their_weather(
 spec fn has_ended_ripe_growth(before: [Bulb], after: [Bulb], today: Date, done: Int) -> Bool {
   before.size <= after.size and every id, bulb in after {
     if id >= before.size {
-      rules.is_just_formed(after, id)
+      descent_rules.is_just_formed(after, id)
     } else if id < done and day_rules.is_ripe(before[id], today) {
-      rules.has_died_down(before[id], bulb)
+      record_rules.has_died_down(before[id], bulb)
     } else {
       bulb == before[id]
     }

@@ -3,23 +3,25 @@
 
 import ./bulb { Bulb, BulbId }
 import ./division
-import ./rules
-import ./save_rules
 import ./spot { Area }
 import ./tulips { Harvest }
+import ./rules/descent_rules
+import ./rules/lift_rules
+import ./rules/range_rules
+import ./rules/record_rules
 
 // Replaces each of the listed plants that's in leaf by its daughters.
 pub fn end_growth_in(edit bulbs: List<Bulb>, ids: [BulbId], area: Area) {
-  proved require lists_all_in(ids, bulbs, area), rules.are_sound(bulbs)
-  proved require every bulb in bulbs { save_rules.can_be_divided(bulb) }
+  proved require lists_all_in(ids, bulbs, area), record_rules.are_sound(bulbs)
+  proved require every bulb in bulbs { range_rules.can_be_divided(bulb) }
   claim never panics
-  claim rules.are_sound(bulbs)
+  claim record_rules.are_sound(bulbs)
   claim has_ended_growth(old bulbs, bulbs, area, old bulbs.size)
 
   spec before = bulbs
   for at, id in ids {
     // The claims hold of the bulbs so far.
-    invariant rules.are_sound(bulbs)
+    invariant record_rules.are_sound(bulbs)
     invariant has_ended_growth(before, bulbs, area, ids.get(at) else before.size)
 
     if bulbs[id].stage is :in_leaf and bulbs[id].lies_in(area) {
@@ -30,9 +32,9 @@ pub fn end_growth_in(edit bulbs: List<Bulb>, ids: [BulbId], area: Area) {
 
 // Moves each of the listed bulbs that's dormant to the shed, and puts it in its pile.
 pub fn dig_up(edit bulbs: List<Bulb>, ids: [BulbId], area: Area) -> Harvest {
-  proved require lists_all_in(ids, bulbs, area), rules.are_sound(bulbs)
+  proved require lists_all_in(ids, bulbs, area), record_rules.are_sound(bulbs)
   claim never panics
-  claim rules.are_sound(bulbs)
+  claim record_rules.are_sound(bulbs)
   claim has_dug_up(old bulbs, bulbs, area, bulbs.size)
   claim has_sorted(old bulbs, result, area, bulbs.size)
   claim result.display.is_sorted() and result.growing_on.is_sorted()
@@ -61,7 +63,7 @@ pub spec fn lists_all_in(ids: [BulbId], bulbs: [Bulb], area: Area) -> Bool {
       every i in 0..j { ids[i] < ids[j] }
     })
     and every id, bulb in bulbs {
-      if rules.is_alive(bulb) and rules.is_in(bulb, area) { ids.has(id) }
+      if record_rules.is_alive(bulb) and lift_rules.is_in(bulb, area) { ids.has(id) }
     }
 }
 
@@ -70,9 +72,9 @@ pub spec fn lists_all_in(ids: [BulbId], bulbs: [Bulb], area: Area) -> Bool {
 pub spec fn has_ended_growth(before: [Bulb], after: [Bulb], area: Area, done: Int) -> Bool {
   before.size <= after.size and every id, bulb in after {
     if id >= before.size {
-      rules.is_just_formed(after, id) and rules.is_in(bulb, area)
-    } else if id < done and before[id].stage is :in_leaf and rules.is_in(before[id], area) {
-      rules.has_died_down(before[id], bulb)
+      descent_rules.is_just_formed(after, id) and lift_rules.is_in(bulb, area)
+    } else if id < done and before[id].stage is :in_leaf and lift_rules.is_in(before[id], area) {
+      record_rules.has_died_down(before[id], bulb)
     } else {
       bulb == before[id]
     }
@@ -83,7 +85,7 @@ pub spec fn has_ended_growth(before: [Bulb], after: [Bulb], area: Area, done: In
 spec fn has_dug_up(before: [Bulb], after: [Bulb], area: Area, done: Int) -> Bool {
   before.size == after.size and every id, bulb in before {
     after[id]
-      == if id < done and rules.is_dug_up(before, id, area) {
+      == if id < done and lift_rules.is_dug_up(before, id, area) {
         Bulb { ..bulb, spot: none }
       } else {
         bulb
@@ -93,7 +95,12 @@ spec fn has_dug_up(before: [Bulb], after: [Bulb], area: Area, done: Int) -> Bool
 
 // Among the first `done` bulbs, just those that were dug up are in the piles.
 spec fn has_sorted(before: [Bulb], harvest: Harvest, area: Area, done: Int) -> Bool {
-  rules.has_only_ids_below(harvest, done) and every id, bulb in before {
-    rules.is_in_its_pile(harvest, id, bulb, id < done and rules.is_dug_up(before, id, area))
+  lift_rules.has_only_ids_below(harvest, done) and every id, bulb in before {
+    lift_rules.is_in_its_pile(
+      harvest,
+      id,
+      bulb,
+      id < done and lift_rules.is_dug_up(before, id, area),
+    )
   }
 }

@@ -1,8 +1,8 @@
 // How much food leaves make from the light that reaches them.
 
-import ./food_rules
 import ./variety { Milligrams }
 import ./weather { Weather }
+import ./rules/light_rules
 
 // Leaves get half of the light when this much leaf, in square millimeters, shades them. So no spot
 // can feed more than a certain weight of bulbs, however many grow there.
@@ -18,7 +18,7 @@ const light_per_milligram = 10_000
 pub fn food_made(leaf_area: Int, shade: Int, weather: Weather) -> Milligrams {
   claim if leaf_area >= 0 and shade >= 0 and weather.is_valid() { result >= 0 }
   claim if leaf_area == 0 { result == 0 }
-  claim if shade >= 0 { result == food_rules.produced(leaf_area, shade, weather) }
+  claim if shade >= 0 { result == light_rules.produced(leaf_area, shade, weather) }
 
   // Shade never helps.
   claim if leaf_area >= 0 and shade >= 0 and weather.sunshine >= 0 {

@@ -9,14 +9,19 @@ part proofs/limits
 
 import time { Date }
 import ./bulb { Bulb }
-import ./day_rules
-import ./food_rules
 import ./lifting
-import ./rules
-import ./save_rules
 import ./spot { Area }
 import ./variety { Milligrams, max_bought_weight }
 import ./weather { Weather }
+import ./rules/day_rules
+import ./rules/descent_rules
+import ./rules/flower_rules
+import ./rules/food_rules
+import ./rules/light_rules
+import ./rules/load_rules
+import ./rules/range_rules
+import ./rules/record_rules
+import ./rules/season_rules
 
 // In tenths of a degree-day. The slowest bulb to sprout is 100 cm deep and short of cold.
 const max_daily_warmth = 600
@@ -44,13 +49,13 @@ const max_weight = 2 * max_days_in_leaf * max_daily_earnings
 // Says whether a bulb's record is within the limits on the morning of the given day.
 pub fn allow(bulb: Bulb, today: Date) -> Bool {
   claim never panics
-  claim if result { save_rules.has_sane_values(bulb, today) }
+  claim if result { range_rules.has_sane_values(bulb, today) }
   claim if result {
-    rules.flowers_by_the_rule(bulb) and rules.has_sound_stores(bulb)
+    flower_rules.flowers_by_the_rule(bulb) and food_rules.has_sound_stores(bulb)
   }
 
   claim if result {
-    rules.is_planted_if_in_leaf(bulb) and rules.waits_only_in_season(bulb, today)
+    record_rules.is_planted_if_in_leaf(bulb) and season_rules.waits_only_in_season(bulb, today)
   }
 
   has_possible_origin(bulb) and 0 <= bulb.reserves <= bulb.weight and match bulb.stage {

@@ -3,20 +3,21 @@
 import time { Date }
 import ./bulb { Bulb, BulbId }
 import ./limits
-import ./rules
-import ./save_rules
+import ./rules/descent_rules
+import ./rules/food_rules
+import ./rules/load_rules
 
 pub fn is_consistent(bulbs: [Bulb], today: Date) -> Bool {
   proved require every bulb in bulbs { limits.allow(bulb, today) }
-  claim result == save_rules.could_be_a_garden(today, bulbs) by {
-    if result { save_rules.near_checks_suffice(bulbs, today) }
+  claim result == load_rules.could_be_a_garden(today, bulbs) by {
+    if result { load_rules.near_checks_suffice(bulbs, today) }
   }
 
   for id in 0..bulbs.size {
     invariant every done in 0..id {
-      save_rules.is_listed_by_her_mother(bulbs, done)
-        and save_rules.follows_her_mother(bulbs, done, today)
-        and save_rules.lists_her_daughters(bulbs, done)
+      load_rules.is_listed_by_her_mother(bulbs, done)
+        and descent_rules.follows_her_mother(bulbs, done, today)
+        and load_rules.lists_her_daughters(bulbs, done)
     }
 
     if not (has_her_mother(bulbs, id, today) and has_her_daughters(bulbs, id)) { return false }
@@ -28,8 +29,8 @@ pub fn is_consistent(bulbs: [Bulb], today: Date) -> Bool {
 fn has_her_mother(bulbs: [Bulb], id: BulbId, today: Date) -> Bool {
   proved require 0 <= id < bulbs.size, limits.allow(bulbs[id], today)
   claim result
-    == (save_rules.is_listed_by_her_mother(bulbs, id)
-      and save_rules.follows_her_mother(bulbs, id, today))
+    == (load_rules.is_listed_by_her_mother(bulbs, id)
+      and descent_rules.follows_her_mother(bulbs, id, today))
 
   bulb = bulbs[id]
   mother_id = bulb.mother else return true
@@ -53,13 +54,13 @@ fn comes_after_her_bloom(bulb: Bulb, mother: Bulb, today: Date) -> Bool {
 
 // A spent bulb lists just the daughters that her food gives, and each of them names her.
 fn has_her_daughters(bulbs: [Bulb], id: BulbId) -> Bool {
-  proved require 0 <= id < bulbs.size, rules.has_sound_stores(bulbs[id])
-  claim result == save_rules.lists_her_daughters(bulbs, id)
+  proved require 0 <= id < bulbs.size, food_rules.has_sound_stores(bulbs[id])
+  claim result == load_rules.lists_her_daughters(bulbs, id)
 
   mother = bulbs[id]
   if mother.stage is not :spent { return true }
   weights = mother.daughter_weights()
-  proof rules.only_one_count_is_due(
+  proof food_rules.only_one_count_is_due(
     weights.size,
     mother.daughter_count,
     mother.reserves + mother.earnings,

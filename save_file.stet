@@ -5,20 +5,20 @@ import codec
 import crc
 import time { Date, date_text, parsed_date }
 import ./bulb { Bulb, BulbId, Flower, Stage }
-import ./form_rules
 import ./problem { Problem }
 import ./spot { Spot }
 import ./variety { Variety }
+import ./rules/save_text_rules
 
 const first_line = "tulip garden 1"
 const columns = "bulb,tag,flowering_weight,cold_needed,warmth_to_bloom,max_offsets,mother,first_daughter,daughter_count,weight,reserves,earnings,x,y,depth,stage,flower,bloom,cold_days,warmth,leaves,leaf_area"
 
 pub fn write(today: Date, bulbs: [Bulb]) -> Text {
-  claim result == form_rules.save_of(today, bulbs)
+  claim result == save_text_rules.save_of(today, bulbs)
 
   var text = "{first_line}\n{today}\n{columns}\n"
   for id, bulb in bulbs {
-    invariant text == form_rules.body_of(today, bulbs[..id])
+    invariant text == save_text_rules.body_of(today, bulbs[..id])
 
     text.add("{line_of(id, bulb)}\n")
   }
@@ -29,7 +29,7 @@ pub fn write(today: Date, bulbs: [Bulb]) -> Text {
 }
 
 fn line_of(id: BulbId, bulb: Bulb) -> Text {
-  claim result == form_rules.line_of(id, bulb)
+  claim result == save_text_rules.line_of(id, bulb)
 
   fields: List<Text> = [
     "{id}",
@@ -56,33 +56,33 @@ fn line_of(id: BulbId, bulb: Bulb) -> Text {
     "{bulb.leaf_area}",
   ]
 
-  prove fields == form_rules.fields_of(id, bulb)
+  prove fields == save_text_rules.fields_of(id, bulb)
   fields.join(",")
 }
 
 fn number_or_empty(value: Int?) -> Text {
-  claim result == form_rules.optional_number(value)
+  claim result == save_text_rules.optional_number(value)
 
   if value is some(number) { "{number}" } else { "" }
 }
 
 // Returns the date and the records in a save, whether or not any garden could have them.
 pub fn read(bytes: [u8]) -> (Date, List<Bulb>) fails Problem {
-  claim if succeeds { bytes == form_rules.save_of(result.0, result.1) }
+  claim if succeeds { bytes == save_text_rules.save_of(result.0, result.1) }
   claim every today: Date {
     every bulbs: List<Bulb> {
-      if bytes == form_rules.save_of(today, bulbs) { succeeds and result == (today, bulbs) }
+      if bytes == save_text_rules.save_of(today, bulbs) { succeeds and result == (today, bulbs) }
     }
   }
 
   prove every today: Date {
     every bulbs: List<Bulb> {
-      if bytes == form_rules.save_of(today, bulbs) {
-        form_rules.are_lines_of(bytes.parts('\n'), today, bulbs)
+      if bytes == save_text_rules.save_of(today, bulbs) {
+        save_text_rules.are_lines_of(bytes.parts('\n'), today, bulbs)
       }
     }
   } by {
-    form_rules.save_splits(today, bulbs)
+    save_text_rules.save_splits(today, bulbs)
   }
 
   check_version(bytes)
@@ -110,7 +110,7 @@ fn parse(bytes: [u8]) -> (Date, List<Bulb>)? {
   spec all = bytes.parts('\n')
   claim every date: Date {
     every saved: List<Bulb> {
-      if form_rules.are_lines_of(all, date, saved) { result == (date, saved) }
+      if save_text_rules.are_lines_of(all, date, saved) { result == (date, saved) }
     }
   }
 
@@ -125,16 +125,16 @@ fn parse(bytes: [u8]) -> (Date, List<Bulb>)? {
   while lines.next() is some(line) {
     invariant lines.remaining() == all[bulbs.size + 3..]
     invariant every saved: List<Bulb> {
-      if form_rules.are_lines_of(all, today, saved) { bulbs.is_prefix_of(saved) }
+      if save_text_rules.are_lines_of(all, today, saved) { bulbs.is_prefix_of(saved) }
     }
 
     prove every bulb: Bulb {
-      if line == form_rules.line_of(bulbs.size, bulb) {
-        form_rules.show(line.parts(','), bulb) and not line.starts_with("end ")
+      if line == save_text_rules.line_of(bulbs.size, bulb) {
+        save_text_rules.show(line.parts(','), bulb) and not line.starts_with("end ")
       }
     } by {
-      form_rules.line_splits(bulbs.size, bulb)
-      form_rules.line_shows_its_bulb(bulbs.size, bulb)
+      save_text_rules.line_splits(bulbs.size, bulb)
+      save_text_rules.line_shows_its_bulb(bulbs.size, bulb)
     }
 
     if line.starts_with("end ") { break }
@@ -147,7 +147,7 @@ fn parse(bytes: [u8]) -> (Date, List<Bulb>)? {
 fn parse_bulb(line: [u8]) -> Bulb? {
   claim never panics
   claim every bulb: Bulb {
-    if form_rules.show(line.parts(','), bulb) { result == bulb }
+    if save_text_rules.show(line.parts(','), bulb) { result == bulb }
   }
 
   // They're counted first, since a list of a huge line's fields could use up the memory.

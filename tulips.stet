@@ -2,27 +2,37 @@
 
 import sorted
 import time { Date }
-import ./action_rules
 import ./bulb { Bulb, BulbId }
 import ./canopy { Canopy }
-import ./day_rules
 import ./family { Relative }
-import ./family_rules
-import ./food_rules
-import ./form_rules
 import ./ground { Ground }
 import ./growth
 import ./lifting
 import ./limits
 import ./lineage
 import ./problem { Problem }
-import ./rules
 import ./save_file
-import ./save_rules
 import ./spot { Area, Spot }
 import ./variety { Milligrams, Variety }
 import ./weather { Weather }
+import ./rules/action_rules
+import ./rules/day_rules
+import ./rules/descent_rules
+import ./rules/flower_rules
+import ./rules/food_rules
+import ./rules/lift_rules
+import ./rules/light_rules
+import ./rules/load_rules
+import ./rules/range_rules
+import ./rules/record_rules
+import ./rules/save_text_rules
+import ./rules/season_rules
+import ./rules/tree_rules
 
+// The claims are stated in the terms of rules/, which has a file for each subject. Those read the
+// same records that C gets, take their numbers from NOTES.md, and call none of the code that they
+// judge.
+//
 // A rule that compares before and after is claimed on each export that edits a Garden, because the
 // C header lists a `claim every method` as not proved even when it is. test/hosts.sh fails if such
 // an export leaves one out.
@@ -35,25 +45,25 @@ pub type Garden {
   first_living: Size = 0,
   ground: Ground = Ground.new(),
 }
-  claim rules.has_none_alive_before(@bulbs, @first_living)
+  claim record_rules.has_none_alive_before(@bulbs, @first_living)
   claim @ground.covers(@bulbs)
-  claim every bulb in @bulbs { rules.is_planted_if_in_leaf(bulb) }
+  claim every bulb in @bulbs { record_rules.is_planted_if_in_leaf(bulb) }
   // **Summer.**
-  claim every bulb in @bulbs { rules.waits_only_in_season(bulb, @today) }
+  claim every bulb in @bulbs { season_rules.waits_only_in_season(bulb, @today) }
   // **Flowering.**
-  claim every bulb in @bulbs { rules.flowers_by_the_rule(bulb) }
+  claim every bulb in @bulbs { flower_rules.flowers_by_the_rule(bulb) }
   // **Mothers.**
-  claim every id in 0..@bulbs.size { rules.has_one_mother(@bulbs, id) }
-  claim every id in 0..@bulbs.size { rules.comes_before_her_daughters(@bulbs, id) }
+  claim every id in 0..@bulbs.size { descent_rules.has_one_mother(@bulbs, id) }
+  claim every id in 0..@bulbs.size { descent_rules.comes_before_her_daughters(@bulbs, id) }
   // **Food.**
-  claim every bulb in @bulbs { rules.has_sound_stores(bulb) }
-  claim every id in 0..@bulbs.size { rules.feeds_her_daughters(@bulbs, id) }
-  claim every id in 0..@bulbs.size { rules.passes_on_her_food(@bulbs, id) }
-  claim every id in 0..@bulbs.size { rules.has_her_share(@bulbs, id) }
-  claim every id in 0..@bulbs.size { rules.has_a_fair_weight(@bulbs, id) }
+  claim every bulb in @bulbs { food_rules.has_sound_stores(bulb) }
+  claim every id in 0..@bulbs.size { food_rules.feeds_her_daughters(@bulbs, id) }
+  claim every id in 0..@bulbs.size { food_rules.passes_on_her_food(@bulbs, id) }
+  claim every id in 0..@bulbs.size { food_rules.has_her_share(@bulbs, id) }
+  claim every id in 0..@bulbs.size { food_rules.has_a_fair_weight(@bulbs, id) }
   // **Loading.** Growth never takes a garden outside what `load` accepts.
   claim every bulb in @bulbs { limits.allow(bulb, @today) }
-  claim every id in 0..@bulbs.size { save_rules.follows_her_mother(@bulbs, id, @today) }
+  claim every id in 0..@bulbs.size { descent_rules.follows_her_mother(@bulbs, id, @today) }
 
 // **More food** never gives a mother fewer daughters that are large enough to flower. This compares
 // any two mothers in any two gardens, whether they died down or were lifted in leaf.
@@ -64,16 +74,17 @@ pub proof fn more_food_costs_no_flower(
   rich_id: BulbId,
 ) {
   require 0 <= poor_id < poor.bulbs.size, 0 <= rich_id < rich.bulbs.size
-  require rules.is_fed_no_better(poor.bulbs[poor_id], rich.bulbs[rich_id])
-  claim rules.large_daughters(poor.bulbs, poor_id) <= rules.large_daughters(rich.bulbs, rich_id)
+  require food_rules.is_fed_no_better(poor.bulbs[poor_id], rich.bulbs[rich_id])
+  claim food_rules.large_daughters(poor.bulbs, poor_id)
+    <= food_rules.large_daughters(rich.bulbs, rich_id)
 
-  rules.compare_daughters(poor.bulbs, poor_id, rich.bulbs, rich_id)
+  food_rules.compare_daughters(poor.bulbs, poor_id, rich.bulbs, rich_id)
 }
 
 // **Cooling** is never passed on, so no daughter has more cold than she could have had by herself.
 pub proof fn no_daughter_inherits_cold(garden: Garden, id: BulbId) {
   require 0 <= id < garden.bulbs.size, garden.bulbs[id].mother is not none
-  claim rules.has_only_its_own_cold(garden.bulbs[id], garden.today)
+  claim season_rules.has_only_its_own_cold(garden.bulbs[id], garden.today)
 }
 
 // **Every garden** loads from its save, with the same date and the same records.
@@ -82,13 +93,17 @@ pub proof fn every_garden_loads_again(garden: Garden) {
   claim Garden.load(garden.save()).bulbs == garden.bulbs
 }
 
-// **Damage.** A save that's cut short, added to, or changed in any one byte doesn't load.
+// **Damage.** A save doesn't load if it's cut short, has bytes added at its end, or has any one
+// byte changed.
 pub proof fn no_damaged_save_loads(garden: Garden, bytes: [u8]) {
-  require form_rules.is_damaged_copy(bytes, form_rules.save_of(garden.today, garden.bulbs))
+  require save_text_rules.is_damaged_copy(
+    bytes,
+    save_text_rules.save_of(garden.today, garden.bulbs),
+  )
   claim Garden.load(bytes) fails _
 
   if Garden.load(bytes) returns other {
-    form_rules.no_save_is_a_damaged_copy(garden.today, garden.bulbs, other.today, other.bulbs)
+    save_text_rules.no_save_is_a_damaged_copy(garden.today, garden.bulbs, other.today, other.bulbs)
   }
 }
 
@@ -106,7 +121,7 @@ pub data Harvest {
 
 // Makes an empty garden, on the morning of the given day. January is month 1.
 export fn Garden.new(year: Int, month: Int, day: Int) -> Garden fails Problem {
-  claim if action_rules.is_possible_date(year, month, day) { succeeds } else { fails :bad_date }
+  claim if range_rules.is_possible_date(year, month, day) { succeeds } else { fails :bad_date }
   claim if succeeds {
     (result.today.year, result.today.month, result.today.day) == (year, month, day)
       and result.bulbs.is_empty()
@@ -121,7 +136,7 @@ export fn Garden.save(self) -> Text {
   claim never panics
 
   // **Saving.**
-  claim result == form_rules.save_of(@today, @bulbs)
+  claim result == save_text_rules.save_of(@today, @bulbs)
 
   save_file.write(@today, @bulbs)
 }
@@ -131,10 +146,10 @@ export fn Garden.save(self) -> Text {
 export fn Garden.load(bytes: [u8]) -> Garden fails Problem {
   // **Loading.**
   claim never panics
-  claim if succeeds { bytes == form_rules.save_of(result.today, result.bulbs) }
+  claim if succeeds { bytes == save_text_rules.save_of(result.today, result.bulbs) }
   claim if save_file.read(bytes) fails problem { fails problem }
   claim if save_file.read(bytes) returns saved {
-    if save_rules.could_be_a_garden(saved.0, saved.1) {
+    if load_rules.could_be_a_garden(saved.0, saved.1) {
       succeeds and result.today == saved.0 and result.bulbs == saved.1
     } else {
       fails :impossible_garden
@@ -185,8 +200,8 @@ export fn Garden.record(self, id: BulbId) -> Bulb fails Problem {
 // rests until 1 September. Any other is awake, and has to sprout by the coming 31 May.
 export fn Garden.buy(edit self, variety: Variety, weight: Milligrams) -> BulbId fails Problem {
   claim never panics
-  claim rules.keeps_records(old @bulbs, @bulbs)
-  claim @today == old @today and rules.gains_no_cold_or_food(old @bulbs, @bulbs)
+  claim record_rules.keeps_records(old @bulbs, @bulbs)
+  claim @today == old @today and record_rules.gains_no_cold_or_food(old @bulbs, @bulbs)
   claim if fails { identical(self, old self) }
   claim if action_rules.problem_with_purchase(variety, weight, none) is some(problem) {
     fails problem
@@ -210,7 +225,7 @@ export fn Garden.buy_cooled(
   cold_days: Int,
 ) -> BulbId fails Problem {
   claim never panics
-  claim rules.keeps_records(old @bulbs, @bulbs)
+  claim record_rules.keeps_records(old @bulbs, @bulbs)
   claim @today == old @today
   claim if fails { identical(self, old self) }
   claim if action_rules.problem_with_purchase(variety, weight, cold_days) is some(problem) {
@@ -228,16 +243,16 @@ export fn Garden.buy_cooled(
 // Plants a bulb from the shed. Several bulbs may share a spot.
 export fn Garden.plant(edit self, id: BulbId, spot: Spot) fails Problem {
   claim never panics
-  claim rules.keeps_records(old @bulbs, @bulbs)
-  claim @today == old @today and rules.gains_no_cold_or_food(old @bulbs, @bulbs)
-  claim rules.adds_only_daughters(old @bulbs, @bulbs)
+  claim record_rules.keeps_records(old @bulbs, @bulbs)
+  claim @today == old @today and record_rules.gains_no_cold_or_food(old @bulbs, @bulbs)
+  claim descent_rules.adds_only_daughters(old @bulbs, @bulbs)
   claim if fails { identical(self, old self) }
   claim action_rules.changes_only(old @bulbs, @bulbs, id)
   claim if not 0 <= id < @bulbs.size {
     fails :unknown_bulb
   } else if not action_rules.can_be_planted(old @bulbs[id]) {
     fails :not_in_shed
-  } else if not action_rules.is_possible_spot(spot) {
+  } else if not range_rules.is_possible_spot(spot) {
     fails :bad_spot
   } else {
     succeeds and @bulbs[id] == Bulb { ..old @bulbs[id], spot }
@@ -253,9 +268,9 @@ export fn Garden.plant(edit self, id: BulbId, spot: Spot) fails Problem {
 // that's cut never gets a bloom date.
 export fn Garden.cut_flower(edit self, id: BulbId) fails Problem {
   claim never panics
-  claim rules.keeps_records(old @bulbs, @bulbs)
-  claim @today == old @today and rules.gains_no_cold_or_food(old @bulbs, @bulbs)
-  claim rules.adds_only_daughters(old @bulbs, @bulbs)
+  claim record_rules.keeps_records(old @bulbs, @bulbs)
+  claim @today == old @today and record_rules.gains_no_cold_or_food(old @bulbs, @bulbs)
+  claim descent_rules.adds_only_daughters(old @bulbs, @bulbs)
   claim if fails { identical(self, old self) }
   claim action_rules.changes_only(old @bulbs, @bulbs, id)
   claim if not 0 <= id < @bulbs.size {
@@ -274,9 +289,9 @@ export fn Garden.cut_flower(edit self, id: BulbId) fails Problem {
 // any other has one.
 export fn Garden.cut_leaves(edit self, id: BulbId, count: Int) fails Problem {
   claim never panics
-  claim rules.keeps_records(old @bulbs, @bulbs)
-  claim @today == old @today and rules.gains_no_cold_or_food(old @bulbs, @bulbs)
-  claim rules.adds_only_daughters(old @bulbs, @bulbs)
+  claim record_rules.keeps_records(old @bulbs, @bulbs)
+  claim @today == old @today and record_rules.gains_no_cold_or_food(old @bulbs, @bulbs)
+  claim descent_rules.adds_only_daughters(old @bulbs, @bulbs)
   claim if fails { identical(self, old self) }
   claim action_rules.changes_only(old @bulbs, @bulbs, id)
   claim if not 0 <= id < @bulbs.size {
@@ -296,38 +311,40 @@ export fn Garden.cut_leaves(edit self, id: BulbId, count: Int) fails Problem {
 export fn Garden.lift(edit self, area: Area) -> Harvest fails Problem {
   // That's a sorted map's limit of 2^48 entries, and memory would run out first.
   claim never panics except [sorted.SortedMap.count_one_more]
-  claim rules.keeps_records(old @bulbs, @bulbs)
-  claim @today == old @today and rules.gains_no_cold_or_food(old @bulbs, @bulbs)
-  claim rules.adds_only_daughters(old @bulbs, @bulbs)
+  claim record_rules.keeps_records(old @bulbs, @bulbs)
+  claim @today == old @today and record_rules.gains_no_cold_or_food(old @bulbs, @bulbs)
+  claim descent_rules.adds_only_daughters(old @bulbs, @bulbs)
   claim if area.min_x > area.max_x or area.min_y > area.max_y { fails :bad_area } else { succeeds }
   claim if fails { identical(self, old self) }
 
   // **Lifting.**
   claim if succeeds {
     every id, bulb in @bulbs {
-      is_dug_up = rules.is_dug_up(old @bulbs, id, area)
-      rules.is_in_its_pile(result, id, bulb, is_dug_up)
+      is_dug_up = lift_rules.is_dug_up(old @bulbs, id, area)
+      lift_rules.is_in_its_pile(result, id, bulb, is_dug_up)
         and if is_dug_up { bulb.spot is none and bulb.stage is :resting | :waiting }
     }
   }
 
-  claim if succeeds { rules.has_only_ids_below(result, @bulbs.size) }
+  claim if succeeds { lift_rules.has_only_ids_below(result, @bulbs.size) }
   claim if succeeds { result.display.is_sorted() and result.growing_on.is_sorted() }
 
   // Nothing alive is left in the area, and nothing outside it is disturbed.
   claim if succeeds {
-    every bulb in @bulbs { not (rules.is_alive(bulb) and rules.is_in(bulb, area)) }
+    every bulb in @bulbs {
+      not (record_rules.is_alive(bulb) and lift_rules.is_in(bulb, area))
+    }
   }
 
-  claim every id, bulb in old @bulbs { rules.is_in(bulb, area) or @bulbs[id] == bulb }
+  claim every id, bulb in old @bulbs { lift_rules.is_in(bulb, area) or @bulbs[id] == bulb }
 
   // It costs no bulb any of its food, cold or warmth, and the daughters start afresh.
   claim if succeeds {
     every id, bulb in @bulbs {
       if id < old @bulbs.size {
-        rules.is_lifted_from((old @bulbs)[id], bulb, area)
+        lift_rules.is_lifted_from((old @bulbs)[id], bulb, area)
       } else {
-        rules.is_new(bulb) and bulb.stage is :resting
+        record_rules.is_new(bulb) and bulb.stage is :resting
       }
     }
   }
@@ -348,10 +365,10 @@ export fn Garden.lift(edit self, area: Area) -> Harvest fails Problem {
 export fn Garden.pass_day(edit self, weather: Weather) fails Problem {
   // These add up shade, which would take billions of plants in one place to overflow.
   claim never panics except [Canopy.add, Canopy.shade_at, canopy.Clump.shade_on]
-  claim rules.keeps_records(old @bulbs, @bulbs)
-  claim rules.adds_only_daughters(old @bulbs, @bulbs)
+  claim record_rules.keeps_records(old @bulbs, @bulbs)
+  claim descent_rules.adds_only_daughters(old @bulbs, @bulbs)
   claim if fails { identical(self, old self) }
-  claim if not day_rules.is_possible_weather(weather) {
+  claim if not range_rules.is_possible_weather(weather) {
     fails :bad_weather
   } else if (old @today).plus_days(1) is some(tomorrow) {
     succeeds and @today == tomorrow
@@ -366,7 +383,7 @@ export fn Garden.pass_day(edit self, weather: Weather) fails Problem {
     }
   }
 
-  claim every id in old @bulbs.size..@bulbs.size { rules.is_just_formed(@bulbs, id) }
+  claim every id in old @bulbs.size..@bulbs.size { descent_rules.is_just_formed(@bulbs, id) }
 
   // **Bloom dates.** A bloom date is the day on which the bud opened.
   claim every id, bulb in old @bulbs { day_rules.dates_its_bloom(bulb, @bulbs[id], old @today) }
@@ -374,7 +391,7 @@ export fn Garden.pass_day(edit self, weather: Weather) fails Problem {
   // **Earnings.** Each bulb earns just what its leaves produced, in that morning's shade.
   claim if succeeds {
     every id, bulb in old @bulbs {
-      @bulbs[id].earnings == bulb.earnings + food_rules.earned(old @bulbs, bulb, weather)
+      @bulbs[id].earnings == bulb.earnings + light_rules.earned(old @bulbs, bulb, weather)
     }
   }
 
@@ -433,9 +450,9 @@ export fn Garden.family_tree(self, id: BulbId) -> List<Relative> fails Problem {
   claim if 0 <= id < @bulbs.size { succeeds } else { fails :unknown_bulb }
 
   // **Family trees.**
-  claim if succeeds { family_rules.lists_the_family(@bulbs, id, result) }
-  claim if succeeds { family_rules.has_true_generations(@bulbs, id, result) }
-  claim if succeeds { family_rules.is_in_drawing_order(@bulbs, id, result) }
+  claim if succeeds { tree_rules.lists_the_family(@bulbs, id, result) }
+  claim if succeeds { tree_rules.has_true_generations(@bulbs, id, result) }
+  claim if succeeds { tree_rules.is_in_drawing_order(@bulbs, id, result) }
 
   if not 0 <= id < @bulbs.size { fail :unknown_bulb }
   family.tree(@bulbs, id)

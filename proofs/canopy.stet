@@ -9,7 +9,7 @@ spec fn is_in_a_near_square(point: Spot, spot: Spot) -> Bool {
 
 // This is why looking in nine squares is enough.
 proof fn far_squares_cast_nothing(had: Int, gained: Int, point: Spot, spot: Spot) {
-  claim is_in_a_near_square(point, spot) or food_rules.extra_shade(had, gained, point, spot) == 0
+  claim is_in_a_near_square(point, spot) or light_rules.extra_shade(had, gained, point, spot) == 0
 
   spec dx = point.x - spot.x
   spec dy = point.y - spot.y
@@ -19,7 +19,7 @@ proof fn far_squares_cast_nothing(had: Int, gained: Int, point: Spot, spot: Spot
 proof fn one_square_changes(before: Canopy, after: Canopy, point: Spot, gained: Int, spot: Spot) {
   spec column = point.x.floor_div(reach)
   spec row = point.y.floor_div(reach)
-  spec extra = food_rules.extra_shade(before.leaves_at(point), gained, point, spot)
+  spec extra = light_rules.extra_shade(before.leaves_at(point), gained, point, spot)
 
   require after.shade_from_square(column, row, spot)
     == before.shade_from_square(column, row, spot) + extra

@@ -24,8 +24,8 @@ proof fn a_day_passes(today: Date, tomorrow: Date) {
 proof fn no_day_beats_the_best(leaf_area: Int, shade: Int, weight: Int, weather: Weather) {
   require 0 <= leaf_area <= shade,
     leaf_area <= weight <= max_weight,
-    day_rules.is_possible_weather(weather)
-  claim 0 <= food_rules.produced(leaf_area, shade, weather) <= best_day_for(weight)
+    range_rules.is_possible_weather(weather)
+  claim 0 <= light_rules.produced(leaf_area, shade, weather) <= best_day_for(weight)
 }
 
 // All that `pass_day` claims of one bulb.
@@ -38,12 +38,12 @@ spec fn has_passed_a_day(
 ) -> Bool {
   day_rules.is_a_day_older(before, after, today, weather)
     and day_rules.dates_its_bloom(before, after, today)
-    and rules.keeps_record(before, after)
-    and rules.flowers_by_the_rule(after)
+    and record_rules.keeps_record(before, after)
+    and flower_rules.flowers_by_the_rule(after)
     and (after.stage is :spent
       or (after.first_daughter, after.daughter_count)
         == (before.first_daughter, before.daughter_count))
-    and after.earnings == before.earnings + food_rules.earned_in_shade(before, shade, weather)
+    and after.earnings == before.earnings + light_rules.earned_in_shade(before, shade, weather)
 }
 
 proof fn rest_keeps_within(
@@ -54,7 +54,9 @@ proof fn rest_keeps_within(
   weather: Weather,
   shade: Int,
 ) {
-  require allow(before, today), is_next_day(today, tomorrow), day_rules.is_possible_weather(weather)
+  require allow(before, today),
+    is_next_day(today, tomorrow),
+    range_rules.is_possible_weather(weather)
   require has_passed_a_day(before, after, today, weather, shade)
   require before.stage is :resting
   claim allow(after, tomorrow)
@@ -68,7 +70,9 @@ proof fn waiting_keeps_within(
   weather: Weather,
   shade: Int,
 ) {
-  require allow(before, today), is_next_day(today, tomorrow), day_rules.is_possible_weather(weather)
+  require allow(before, today),
+    is_next_day(today, tomorrow),
+    range_rules.is_possible_weather(weather)
   require has_passed_a_day(before, after, today, weather, shade)
   require before.stage is :waiting
   claim allow(after, tomorrow)
@@ -82,7 +86,9 @@ proof fn leaf_keeps_within(
   weather: Weather,
   shade: Int,
 ) {
-  require allow(before, today), is_next_day(today, tomorrow), day_rules.is_possible_weather(weather)
+  require allow(before, today),
+    is_next_day(today, tomorrow),
+    range_rules.is_possible_weather(weather)
   require has_passed_a_day(before, after, today, weather, shade)
   require before.stage is :in_leaf, shade >= before.leaf_area
   claim allow(after, tomorrow)
@@ -91,7 +97,7 @@ proof fn leaf_keeps_within(
 }
 
 proof fn death_keeps_within(bulb: Bulb, today: Date, tomorrow: Date) {
-  require allow(bulb, today), is_next_day(today, tomorrow), not rules.is_alive(bulb)
+  require allow(bulb, today), is_next_day(today, tomorrow), not record_rules.is_alive(bulb)
   claim allow(bulb, tomorrow)
 }
 
@@ -103,7 +109,9 @@ proof fn a_day_keeps_within(
   weather: Weather,
   shade: Int,
 ) {
-  require allow(before, today), is_next_day(today, tomorrow), day_rules.is_possible_weather(weather)
+  require allow(before, today),
+    is_next_day(today, tomorrow),
+    range_rules.is_possible_weather(weather)
   require has_passed_a_day(before, after, today, weather, shade)
   require before.stage is not :in_leaf or shade >= before.leaf_area
   claim allow(after, tomorrow)
@@ -117,22 +125,22 @@ proof fn a_day_keeps_within(
 }
 
 proof fn a_share_is_no_more_than_the_whole(bulbs: [Bulb], id: Int, mother: Int) {
-  require rules.are_sound(bulbs), 0 <= id < bulbs.size, bulbs[id].mother == mother
+  require record_rules.are_sound(bulbs), 0 <= id < bulbs.size, bulbs[id].mother == mother
   claim 0 <= mother < id
     and bulbs[mother].stage is :spent
     and bulbs[mother].variety == bulbs[id].variety
   claim 300 <= bulbs[id].weight <= bulbs[mother].reserves + bulbs[mother].earnings
 
   spec food = bulbs[mother].reserves + bulbs[mother].earnings
-  prove rules.has_one_mother(bulbs, id)
-    and rules.has_her_share(bulbs, id)
-    and rules.has_a_fair_weight(bulbs, id)
-  rules.more_food_leaves_more(food, food, bulbs[mother].daughter_count - 1)
+  prove descent_rules.has_one_mother(bulbs, id)
+    and food_rules.has_her_share(bulbs, id)
+    and food_rules.has_a_fair_weight(bulbs, id)
+  food_rules.more_food_leaves_more(food, food, bulbs[mother].daughter_count - 1)
 }
 
 proof fn a_daughter_starts_within(daughter: Bulb, mother: Bulb, today: Date) {
   require allow(mother, today), mother.stage is :spent
-  require rules.is_new(daughter), daughter.stage is :resting, daughter.mother is not none
+  require record_rules.is_new(daughter), daughter.stage is :resting, daughter.mother is not none
   require daughter.first_daughter == 0,
     daughter.spot == mother.spot,
     daughter.variety == mother.variety
@@ -148,20 +156,20 @@ pub proof fn a_day_keeps_all_within(
   tomorrow: Date,
   weather: Weather,
 ) {
-  require save_rules.could_be_a_garden(today, before), rules.are_sound(after)
-  require today.plus_days(1) == tomorrow, day_rules.is_possible_weather(weather)
+  require load_rules.could_be_a_garden(today, before), record_rules.are_sound(after)
+  require today.plus_days(1) == tomorrow, range_rules.is_possible_weather(weather)
   require before.size <= after.size
   require every id, bulb in before {
     has_passed_a_day(bulb, after[id], today, weather, shade_on(before, bulb))
   }
 
-  require every id in before.size..after.size { rules.is_just_formed(after, id) }
+  require every id in before.size..after.size { descent_rules.is_just_formed(after, id) }
   require every id in before.size..after.size { was_in_leaf(before, after[id].mother) }
-  claim save_rules.could_be_a_garden(tomorrow, after)
+  claim load_rules.could_be_a_garden(tomorrow, after)
 
   a_day_passes(today, tomorrow)
   prove every id in 0..before.size { allow(after[id], tomorrow) } by {
-    if before[id].spot is some(spot) { food_rules.a_plant_shades_itself(before, id, spot) }
+    if before[id].spot is some(spot) { light_rules.a_plant_shades_itself(before, id, spot) }
     a_day_keeps_within(
       before[id],
       after[id],
@@ -179,11 +187,11 @@ pub proof fn a_day_keeps_all_within(
     }
   }
 
-  prove every id in 0..after.size { save_rules.follows_her_mother(after, id, tomorrow) }
+  prove every id in 0..after.size { descent_rules.follows_her_mother(after, id, tomorrow) }
 }
 
 spec fn shade_on(bulbs: [Bulb], bulb: Bulb) -> Int {
-  if bulb.spot is some(spot) { food_rules.shade_over(bulbs, spot) } else { 0 }
+  if bulb.spot is some(spot) { light_rules.shade_over(bulbs, spot) } else { 0 }
 }
 
 spec fn was_in_leaf(bulbs: [Bulb], id: Int?) -> Bool {
@@ -191,9 +199,9 @@ spec fn was_in_leaf(bulbs: [Bulb], id: Int?) -> Bool {
 }
 
 pub proof fn lifting_keeps_all_within(before: [Bulb], after: [Bulb], today: Date, area: Area) {
-  require save_rules.could_be_a_garden(today, before), rules.are_sound(after)
+  require load_rules.could_be_a_garden(today, before), record_rules.are_sound(after)
   require lifting.has_ended_growth(before, after, area, before.size)
-  claim save_rules.could_be_a_garden(today, after)
+  claim load_rules.could_be_a_garden(today, after)
 
   prove every id in before.size..after.size { allow(after[id], today) } by {
     if after[id].mother is some(mother) {

@@ -11,7 +11,7 @@ fi
 
 # Fails if an export that edits or takes a garden doesn't claim the rule $1, unless its name matches $2.
 expect_claimed() {
-  awk -v rule="rules.$1(old @bulbs, @bulbs)" -v exempt="tulips_Garden_($2)[(]" '
+  awk -v rule="$1(old @bulbs, @bulbs)" -v exempt="tulips_Garden_($2)[(]" '
     /^$/ { is_claimed = 0 }
     /^\/\/ - `/ && index($0, rule) { is_claimed = 1 }
     { sub(/tulips_Garden \*result/, "result") }
@@ -23,9 +23,9 @@ expect_claimed() {
   ' "$header"
 }
 
-expect_claimed keeps_records
-expect_claimed gains_no_cold_or_food 'pass_day|buy_cooled'
-expect_claimed adds_only_daughters 'buy|buy_cooled'
+expect_claimed record_rules.keeps_records
+expect_claimed record_rules.gains_no_cold_or_food 'pass_day|buy_cooled'
+expect_claimed descent_rules.adds_only_daughters 'buy|buy_cooled'
 
 # Stet's text looks like a C string and isn't one, so each export that returns some has to say so.
 awk '

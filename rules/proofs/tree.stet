@@ -1,6 +1,6 @@
 // Why a walk down the lists of daughters finds each descendant once.
 
-part of family_rules
+part of tree_rules
 
 // The daughter of `mother` whose family the bulb is in, or -1.
 spec fn branch_of(bulbs: [Bulb], id: BulbId, mother: BulbId) -> Int {

@@ -1,6 +1,6 @@
 // How the shade over a spot changes as plants are counted one by one.
 
-part of food_rules
+part of light_rules
 
 pub proof fn the_dead_cast_no_shade(bulbs: [Bulb]) {
   require every bulb in bulbs { bulb.stage is not :in_leaf }

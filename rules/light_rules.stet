@@ -1,11 +1,10 @@
-// What leaves produce. Like rules.stet, this calls none of the code that it judges, and takes its
-// numbers from NOTES.md.
+// What leaves earn from the light, and the shade that they cast.
 
 part proofs/shade
 
-import ./bulb { Bulb }
-import ./spot { Spot }
-import ./weather { Weather }
+import ../bulb { Bulb }
+import ../spot { Spot }
+import ../weather { Weather }
 
 // What a bulb adds to its earnings in a day, given the records of every bulb on that morning.
 pub spec fn earned(bulbs: [Bulb], bulb: Bulb, weather: Weather) -> Int {

@@ -1,6 +1,6 @@
 // Why more food gives a mother no fewer daughters that are large enough to flower.
 
-part of rules
+part of food_rules
 
 pub proof fn more_food_leaves_more(less: Int, more: Int, offsets: Int) {
   require 0 <= less <= more

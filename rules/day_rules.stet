@@ -1,15 +1,9 @@
-// What one day does to a bulb, in terms of its record on that morning. Like rules.stet, this calls
-// none of the code that it judges, and takes its numbers from NOTES.md.
+// What one day does to a bulb, in terms of its record on that morning: how it counts cold and
+// warmth, spends its reserves, and wakes, sprouts, flowers and dies.
 
 import time { Date }
-import ./bulb { Bulb, Stage }
-import ./food_rules
-import ./rules
-import ./weather { Weather }
-
-pub spec fn is_possible_weather(weather: Weather) -> Bool {
-  -900 <= weather.outdoors <= 600 and -900 <= weather.shed <= 600 and 0 <= weather.sunshine <= 1440
-}
+import ../bulb { Bulb, Stage }
+import ../weather { Weather }
 
 // The bulb stays where it is, and wakes, sprouts, flowers and dies down on the day that it should.
 pub spec fn is_a_day_older(before: Bulb, after: Bulb, today: Date, weather: Weather) -> Bool {

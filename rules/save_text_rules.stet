@@ -1,18 +1,18 @@
-// The text of a save of version 1. Like rules.stet, this calls none of the code that it judges.
+// The text of a save of version 1.
 
-part proofs/form
+part proofs/save_text
 
 import codec
 import crc
 import time { Date, date_text, parsed_date }
-import ./bulb { Bulb, BulbId, Flower, Stage }
+import ../bulb { Bulb, BulbId, Flower, Stage }
 
 pub spec fn save_of(today: Date, bulbs: [Bulb]) -> [u8] {
   body = body_of(today, bulbs)
   body + last_line_after(body) + "\n"
 }
 
-// The bytes are the save cut short, added to, or changed in one place.
+// The bytes are the save cut short, added to at its end, or changed in one place.
 pub spec fn is_damaged_copy(bytes: [u8], save: [u8]) -> Bool {
   bytes != save
     and (bytes.is_prefix_of(save)

@@ -1,36 +1,11 @@
-// What each of the gardener's actions needs, and what it does to a bulb. Like rules.stet, this
-// calls none of the code that it judges, and takes its numbers from NOTES.md.
+// What buying, planting and cutting need, and what each does to a bulb.
 
 import time { Date }
-import ./bulb { Bulb, BulbId }
-import ./problem { Problem }
-import ./rules
-import ./spot { Spot }
-import ./variety { Milligrams, Variety }
-
-pub spec fn is_possible_date(year: Int, month: Int, day: Int) -> Bool {
-  is_leap_year = year % 4 == 0 and (year % 100 != 0 or year % 400 == 0)
-  last_day = match month {
-    2 => if is_leap_year { 29 } else { 28 }
-    4 | 6 | 9 | 11 => 30
-    else => 31
-  }
-
-  0 <= year <= 9999 and 1 <= month <= 12 and 1 <= day <= last_day
-}
-
-pub spec fn is_possible_variety(variety: Variety) -> Bool {
-  1 <= variety.flowering_weight <= 1_000_000
-    and 0 <= variety.cold_days <= 365
-    and 1 <= variety.warmth_to_bloom <= 1000
-    and 0 <= variety.max_offsets <= 5
-}
-
-pub spec fn is_possible_spot(spot: Spot) -> Bool {
-  -10_000_000 <= spot.x <= 10_000_000
-    and -10_000_000 <= spot.y <= 10_000_000
-    and 1 <= spot.depth <= 100
-}
+import ../bulb { Bulb, BulbId }
+import ../problem { Problem }
+import ../variety { Milligrams, Variety }
+import ./range_rules
+import ./record_rules
 
 // The first problem that applies. Only a cooled bulb has a label.
 pub spec fn problem_with_purchase(
@@ -38,7 +13,7 @@ pub spec fn problem_with_purchase(
   weight: Milligrams,
   label_days: Int?,
 ) -> Problem? {
-  if not is_possible_variety(variety) { return :bad_variety }
+  if not range_rules.is_possible_variety(variety) { return :bad_variety }
   if not 1 <= weight <= 1_000_000 { return :bad_weight }
   if label_days is some(days) and not 1 <= days <= 365 { return :bad_cold }
   none
@@ -59,7 +34,7 @@ pub spec fn is_just_bought(
   today: Date,
 ) -> Bool {
   first_resting_month = if label_days is none { 5 } else { 6 }
-  rules.is_new(Bulb { ..bulb, cold_days: 0 })
+  record_rules.is_new(Bulb { ..bulb, cold_days: 0 })
     and (bulb.variety, bulb.weight, bulb.cold_days) == (variety, weight, label_days else 0)
     and bulb.mother is none
     and bulb.spot is none

@@ -1,10 +1,10 @@
 // What a family tree has to show. These follow the links from daughter to mother, where family.stet
 // follows those the other way.
 
-part proofs/family
+part proofs/tree
 
-import ./bulb { Bulb, BulbId }
-import ./family { Relative }
+import ../bulb { Bulb, BulbId }
+import ../family { Relative }
 
 // A mother is always older than her daughter.
 spec fn mother_of(bulbs: [Bulb], id: BulbId) -> BulbId? {

@@ -1,6 +1,6 @@
 // Why a save splits back into the lines and fields that it was made from.
 
-part of form_rules
+part of save_text_rules
 
 spec fn is_plain(field: [u8]) -> Bool {
   not field.has(',') and not field.has('\n') and not field.has(' ')
