@@ -111,10 +111,9 @@ pub fn Bulb.planted_spot(self) -> Spot { @spot else panic("a bulb in leaf is in 
 fn Bulb.has_had_its_cold(self) -> Bool { @cold_days >= @variety.cold_days }
 
 pub fn Bulb.pass_day(edit self, today: Date, weather: Weather, canopy: Canopy) {
-  proved require weather.is_valid(),
-    flower_rules.flowers_by_the_rule(self),
-    food_rules.has_sound_stores(self)
-  proved require range_rules.has_sane_values(self, today), record_rules.is_planted_if_in_leaf(self)
+  proved require weather.is_valid(), range_rules.has_sane_values(self, today)
+  proved require flower_rules.flowers_by_the_rule(self), food_rules.has_sound_stores(self)
+  proved require record_rules.is_planted_if_in_leaf(self)
   claim never panics except [Canopy.shade_at, canopy.Clump.shade_on]
   claim record_rules.is_sound_change(old self, self)
   claim day_rules.has_had_its_weather(old self, self, today, weather)

@@ -50,6 +50,7 @@ const max_weight = 2 * max_days_in_leaf * max_daily_earnings
 pub fn allow(bulb: Bulb, today: Date) -> Bool {
   claim never panics
   claim if result { range_rules.has_sane_values(bulb, today) }
+  claim if result { range_rules.has_sound_depth_and_traits(bulb) }
   claim if result {
     flower_rules.flowers_by_the_rule(bulb) and food_rules.has_sound_stores(bulb)
   }

@@ -6,6 +6,7 @@ import ./limits
 import ./rules/descent_rules
 import ./rules/food_rules
 import ./rules/load_rules
+import ./rules/range_rules
 
 pub fn is_consistent(bulbs: [Bulb], today: Date) -> Bool {
   proved require every bulb in bulbs { limits.allow(bulb, today) }
@@ -55,6 +56,7 @@ fn comes_after_her_bloom(bulb: Bulb, mother: Bulb, today: Date) -> Bool {
 // A spent bulb lists just the daughters that her food gives, and each of them names her.
 fn has_her_daughters(bulbs: [Bulb], id: BulbId) -> Bool {
   proved require 0 <= id < bulbs.size, food_rules.has_sound_stores(bulbs[id])
+  proved require range_rules.has_sound_depth_and_traits(bulbs[id])
   claim result == load_rules.lists_her_daughters(bulbs, id)
 
   mother = bulbs[id]

@@ -48,6 +48,7 @@ pub type Garden {
   claim record_rules.has_none_alive_before(@bulbs, @first_living)
   claim @ground.covers(@bulbs)
   claim every bulb in @bulbs { record_rules.is_planted_if_in_leaf(bulb) }
+  claim every bulb in @bulbs { range_rules.has_sound_depth_and_traits(bulb) }
   // **Summer.**
   claim every bulb in @bulbs { season_rules.waits_only_in_season(bulb, @today) }
   // **Flowering.**

@@ -6,14 +6,12 @@ part proofs/division
 import ../bulb { Bulb, BulbId }
 import ../variety { Variety }
 
-// A bulb never has more reserves than it began with, and has no daughters until it's spent.
+// A bulb never has more reserves than it began with, has no less than nothing in food or leaves,
+// and has no daughters until it's spent.
 pub spec fn has_sound_stores(bulb: Bulb) -> Bool {
   0 <= bulb.reserves <= bulb.weight
     and bulb.earnings >= 0
     and bulb.leaf_area >= 0
-    and (bulb.spot?.depth else 1) >= 1
-    and 0 <= bulb.variety.max_offsets <= 5
-    and bulb.variety.warmth_to_bloom >= 1
     and (bulb.stage is :spent or bulb.daughter_count == 0)
 }
 

@@ -48,6 +48,14 @@ pub spec fn has_sane_values(bulb: Bulb, today: Date) -> Bool {
     and 0 <= bulb.leaf_area <= 2 * bulb.weight
 }
 
+// The rules of growth take it that a planted bulb is below the surface, needs some warmth to bloom,
+// and makes from 0 to 5 offsets.
+pub spec fn has_sound_depth_and_traits(bulb: Bulb) -> Bool {
+  (bulb.spot?.depth else 1) >= 1
+    and bulb.variety.warmth_to_bloom >= 1
+    and 0 <= bulb.variety.max_offsets <= 5
+}
+
 // Working out whether it's ripe, and what daughters it leaves, overflows nothing.
 pub spec fn can_be_divided(bulb: Bulb) -> Bool {
   bulb.reserves + bulb.earnings <= 3_000_000

@@ -4,6 +4,7 @@ import ../bulb { Bulb, BulbId }
 import ./descent_rules
 import ./flower_rules
 import ./food_rules
+import ./range_rules
 
 // It has just been bought or formed, so it has spent nothing and gained nothing.
 pub spec fn is_new(bulb: Bulb) -> Bool {
@@ -66,6 +67,7 @@ pub spec fn are_sound(bulbs: [Bulb]) -> Bool {
     is_planted_if_in_leaf(bulb)
       and flower_rules.flowers_by_the_rule(bulb)
       and food_rules.has_sound_stores(bulb)
+      and range_rules.has_sound_depth_and_traits(bulb)
   })
     and (every id in 0..bulbs.size { descent_rules.comes_before_her_daughters(bulbs, id) })
     and (every id in 0..bulbs.size { descent_rules.has_one_mother(bulbs, id) })
@@ -82,4 +84,5 @@ pub spec fn is_sound_change(before: Bulb, after: Bulb) -> Bool {
     and after.daughter_count == before.daughter_count
     and flower_rules.flowers_by_the_rule(after)
     and food_rules.has_sound_stores(after)
+    and range_rules.has_sound_depth_and_traits(after)
 }
