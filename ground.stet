@@ -48,7 +48,8 @@ pub fn Ground.note_planting(edit self, id: BulbId) {
   if id < @first_unfiled { @replanted.push(id) }
 }
 
-// Forgets the bulbs in an area, and returns their numbers in order. Some of them may be dead.
+// Forgets the bulbs in an area, and returns their numbers in order. Some of them may be dead. On
+// the way it brings the index up to date, so that every living bulb elsewhere is filed.
 pub fn Ground.take_out(edit self, bulbs: [Bulb], first_living: Size, area: Area) -> List<BulbId> {
   proved require @covers(bulbs), record_rules.has_none_alive_before(bulbs, first_living)
   claim never panics except [sorted.SortedMap.count_one_more]
@@ -56,8 +57,27 @@ pub fn Ground.take_out(edit self, bulbs: [Bulb], first_living: Size, area: Area)
   claim @first_unfiled == bulbs.size
   claim every id, bulb in bulbs { lift_rules.is_in(bulb, area) or is_filed(@places, bulb, id) }
 
-  // Starting again when most places are of the dead keeps an old garden as quick as a young one.
-  if @places.size > 2 * (bulbs.size - first_living) { self = Ground.new() }
+  @start_again_if_mostly_dead(bulbs.size - first_living)
+  unfiled = @take_unfiled(bulbs, first_living)
+  var ids = take_filed(edit @places, area)
+  list_or_file(edit ids, edit @places, unfiled, bulbs, area)
+  ids.sort()
+  ids.dedup()
+  ids
+}
+
+// This keeps an old garden as quick as a young one.
+fn Ground.start_again_if_mostly_dead(edit self, most_living: Size) {
+  if @places.size > 2 * most_living { self = Ground.new() }
+}
+
+// Returns the bulbs that are due to be filed, and leaves that to the caller.
+fn Ground.take_unfiled(edit self, bulbs: [Bulb], first_living: Size) -> List<BulbId> {
+  proved require @covers(bulbs), record_rules.has_none_alive_before(bulbs, first_living)
+  claim never panics
+  claim identical(@places, old @places) and @first_unfiled == bulbs.size and @replanted.is_empty()
+  claim every id in result { 0 <= id < bulbs.size }
+  claim every id, bulb in bulbs { result.has(id) or is_filed(@places, bulb, id) }
 
   var unfiled = replace(edit @replanted, [])
   first_new = max(@first_unfiled, first_living)
@@ -69,23 +89,41 @@ pub fn Ground.take_out(edit self, bulbs: [Bulb], first_living: Size, area: Area)
   }
 
   @first_unfiled = bulbs.size
+  unfiled
+}
 
-  var ids = take_filed(edit @places, area)
+// Adds the unfiled bulbs that are in the area to `ids`, and files the rest. So lifting a whole
+// field doesn't file each of its bulbs just to take it out again.
+fn list_or_file(
+  edit ids: List<BulbId>,
+  edit places: SortedMap<Place, ()>,
+  unfiled: [BulbId],
+  bulbs: [Bulb],
+  area: Area,
+) {
+  proved require places.is_valid(),
+    every entry in places.entries() { 0 <= entry.key.2 < bulbs.size }
+  proved require every id in ids + unfiled { 0 <= id < bulbs.size }
+  proved require every id, bulb in bulbs {
+    unfiled.has(id) or is_listed_or_filed(ids, places, bulb, id, area)
+  }
+
+  claim never panics except [sorted.SortedMap.count_one_more]
+  claim places.is_valid() and every entry in places.entries() { 0 <= entry.key.2 < bulbs.size }
+  claim every id in ids { 0 <= id < bulbs.size }
+  claim every id, bulb in bulbs { is_listed_or_filed(ids, places, bulb, id, area) }
+
   for at, id in unfiled {
     invariant every found in ids { 0 <= found < bulbs.size }
     invariant every other, bulb in bulbs {
-      unfiled[at..].has(other) or is_listed_or_filed(ids, @places, bulb, other, area)
+      unfiled[at..].has(other) or is_listed_or_filed(ids, places, bulb, other, area)
     }
 
     bulb = bulbs[id]
     if bulb.is_alive() and bulb.spot is some(spot) {
-      if area.contains(spot) { ids.push(id) } else { _ = @places.put((spot.x, spot.y, id), ()) }
+      if area.contains(spot) { ids.push(id) } else { _ = places.put((spot.x, spot.y, id), ()) }
     }
   }
-
-  ids.sort()
-  ids.dedup()
-  ids
 }
 
 spec fn is_listed_or_filed(
@@ -102,20 +140,21 @@ spec fn is_listed_or_filed(
   }
 }
 
-spec fn is_in(place: Place, area: Area) -> Bool {
+spec fn is_place_in(place: Place, area: Area) -> Bool {
   area.min_x <= place.0 <= area.max_x and area.min_y <= place.1 <= area.max_y
 }
 
+// Removes the places in an area, and returns their bulbs' numbers.
 fn take_filed(edit places: SortedMap<Place, ()>, area: Area) -> List<BulbId> {
   proved require places.is_valid(), every entry in places.entries() { entry.key.2 >= 0 }
   claim never panics
   claim places.is_valid()
   claim every place: Place {
-    places.has(place) == ((old places).has(place) and not is_in(place, area))
+    places.has(place) == ((old places).has(place) and not is_place_in(place, area))
   }
 
   claim every place: Place {
-    if (old places).has(place) and is_in(place, area) { result.has(place.2) }
+    if (old places).has(place) and is_place_in(place, area) { result.has(place.2) }
   }
 
   claim every id in result {
@@ -139,9 +178,9 @@ fn take_filed(edit places: SortedMap<Place, ()>, area: Area) -> List<BulbId> {
 fn places_in(places: SortedMap<Place, ()>, area: Area) -> List<Place> {
   proved require places.is_valid(), every entry in places.entries() { entry.key.2 >= 0 }
   claim never panics
-  claim every place in result { places.has(place) and is_in(place, area) }
+  claim every place in result { places.has(place) and is_place_in(place, area) }
   claim every entry in places.entries() {
-    if is_in(entry.key, area) { result.has(entry.key) }
+    if is_place_in(entry.key, area) { result.has(entry.key) }
   }
 
   var found = List<Place>()
@@ -149,10 +188,10 @@ fn places_in(places: SortedMap<Place, ()>, area: Area) -> List<Place> {
   var last_x: Int? = none
   while rest.next()?.key is some((x, y, id)) and x <= area.max_x {
     invariant rest.is_valid() and not rest.is_reversed()
-    invariant every place in found { places.has(place) and is_in(place, area) }
+    invariant every place in found { places.has(place) and is_place_in(place, area) }
     invariant every entry in rest.entries() { places.has(entry.key) and entry.key.0 >= area.min_x }
     invariant every entry in places.entries() {
-      if is_in(entry.key, area) { found.has(entry.key) or rest.entries().has(entry) }
+      if is_place_in(entry.key, area) { found.has(entry.key) or rest.entries().has(entry) }
     }
 
     if area.min_y <= y <= area.max_y {
