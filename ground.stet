@@ -1,5 +1,7 @@
 // Where the bulbs lie, so that lifting a few of them doesn't mean going through them all.
 
+part proofs/ground
+
 import sorted { SortedMap }
 import ./bulb { Bulb, BulbId }
 import ./lifting
@@ -23,12 +25,29 @@ pub type Ground {
   claim @places.is_valid()
   claim every entry in @places.entries() { 0 <= entry.key.2 < @first_unfiled }
   claim every id in @replanted { 0 <= id < @first_unfiled }
+  claim are_new_to(@places, @replanted)
 
-// Each living bulb in the ground is filed where it lies, or is due to be.
+// Each living bulb in the ground is filed where it lies, or is due to be. None is filed anywhere
+// else, and none in the shed is listed as replanted.
 pub spec fn Ground.covers(self, bulbs: [Bulb]) -> Bool {
-  @first_unfiled <= bulbs.size and every id, bulb in bulbs {
-    id >= @first_unfiled or @replanted.has(id) or is_filed(@places, bulb, id)
+  @first_unfiled <= bulbs.size
+    and (every id, bulb in bulbs {
+      id >= @first_unfiled or @replanted.has(id) or is_filed(@places, bulb, id)
+    })
+    and are_true(@places, bulbs)
+    and every id in @replanted { bulbs.get(id)?.spot is not none }
+}
+
+// Each place is where its bulb lies, or where it died.
+spec fn are_true(places: SortedMap<Place, ()>, bulbs: [Bulb]) -> Bool {
+  every entry in places.entries() {
+    bulbs.get(entry.key.2)?.spot is some(spot) and (spot.x, spot.y) == (entry.key.0, entry.key.1)
   }
+}
+
+// None of these bulbs is filed yet, and none is listed twice.
+spec fn are_new_to(places: SortedMap<Place, ()>, ids: [BulbId]) -> Bool {
+  ids.all_distinct(id => id) and every entry in places.entries() { not ids.has(entry.key.2) }
 }
 
 // It's filed, unless it's dead or in the shed.
@@ -43,7 +62,7 @@ spec fn is_filed(places: SortedMap<Place, ()>, bulb: Bulb, id: BulbId) -> Bool {
 pub fn Ground.new() -> Ground { Ground {} }
 
 pub fn Ground.note_planting(edit self, id: BulbId) {
-  proved require id >= 0
+  proved require id >= 0, are_new_to(@places, @replanted + [id])
 
   if id < @first_unfiled { @replanted.push(id) }
 }
@@ -52,9 +71,10 @@ pub fn Ground.note_planting(edit self, id: BulbId) {
 // the way it brings the index up to date, so that every living bulb elsewhere is filed.
 pub fn Ground.take_out(edit self, bulbs: [Bulb], first_living: Size, area: Area) -> List<BulbId> {
   proved require @covers(bulbs), record_rules.has_none_alive_before(bulbs, first_living)
-  claim never panics except [sorted.SortedMap.count_one_more]
+  claim never panics
   claim lifting.lists_all_in(result, bulbs, area)
-  claim @first_unfiled == bulbs.size
+  claim @first_unfiled == bulbs.size and @replanted.is_empty() and are_true(@places, bulbs)
+  claim every entry in @places.entries() { not is_place_in(entry.key, area) }
   claim every id, bulb in bulbs { lift_rules.is_in(bulb, area) or is_filed(@places, bulb, id) }
 
   @start_again_if_mostly_dead(bulbs.size - first_living)
@@ -76,13 +96,13 @@ fn Ground.take_unfiled(edit self, bulbs: [Bulb], first_living: Size) -> List<Bul
   proved require @covers(bulbs), record_rules.has_none_alive_before(bulbs, first_living)
   claim never panics
   claim identical(@places, old @places) and @first_unfiled == bulbs.size and @replanted.is_empty()
-  claim every id in result { 0 <= id < bulbs.size }
+  claim are_new_to(@places, result) and every id in result { 0 <= id < bulbs.size }
   claim every id, bulb in bulbs { result.has(id) or is_filed(@places, bulb, id) }
 
   var unfiled = replace(edit @replanted, [])
   first_new = max(@first_unfiled, first_living)
   for id in first_new..bulbs.size {
-    invariant every other in unfiled { 0 <= other < bulbs.size }
+    invariant are_new_to(@places, unfiled) and every other in unfiled { 0 <= other < id }
     invariant every other in 0..id { unfiled.has(other) or is_filed(@places, bulbs[other], other) }
 
     unfiled.push(id)
@@ -101,19 +121,24 @@ fn list_or_file(
   bulbs: [Bulb],
   area: Area,
 ) {
-  proved require places.is_valid(),
-    every entry in places.entries() { 0 <= entry.key.2 < bulbs.size }
+  proved require places.is_valid(), are_true(places, bulbs), are_new_to(places, unfiled)
+  proved require every entry in places.entries() { not is_place_in(entry.key, area) }
   proved require every id in ids + unfiled { 0 <= id < bulbs.size }
   proved require every id, bulb in bulbs {
     unfiled.has(id) or is_listed_or_filed(ids, places, bulb, id, area)
   }
 
-  claim never panics except [sorted.SortedMap.count_one_more]
-  claim places.is_valid() and every entry in places.entries() { 0 <= entry.key.2 < bulbs.size }
+  claim never panics
+  claim places.is_valid() and are_true(places, bulbs)
+  claim every entry in places.entries() { not is_place_in(entry.key, area) }
   claim every id in ids { 0 <= id < bulbs.size }
   claim every id, bulb in bulbs { is_listed_or_filed(ids, places, bulb, id, area) }
 
+  proof no_more_places_than_bulbs(places, unfiled, bulbs)
   for at, id in unfiled {
+    invariant places.is_valid() and places.size + unfiled.size - at <= bulbs.size
+    invariant are_true(places, bulbs)
+    invariant every entry in places.entries() { not is_place_in(entry.key, area) }
     invariant every found in ids { 0 <= found < bulbs.size }
     invariant every other, bulb in bulbs {
       unfiled[at..].has(other) or is_listed_or_filed(ids, places, bulb, other, area)
@@ -121,9 +146,18 @@ fn list_or_file(
 
     bulb = bulbs[id]
     if bulb.is_alive() and bulb.spot is some(spot) {
-      if area.contains(spot) { ids.push(id) } else { _ = places.put((spot.x, spot.y, id), ()) }
+      if area.contains(spot) { ids.push(id) } else { file(edit places, (spot.x, spot.y, id)) }
     }
   }
+}
+
+// A sorted map panics at 2^48 entries, which is also the most bulbs that a list can hold. The
+// prover only rules that out from a plain `require`, which `list_or_file` is proved to meet.
+fn file(edit places: SortedMap<Place, ()>, place: Place) {
+  require places.size < 1 << 48
+  claim never panics
+
+  _ = places.put(place, ())
 }
 
 spec fn is_listed_or_filed(

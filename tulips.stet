@@ -1,6 +1,5 @@
 // Follows individual tulip bulbs from one spring to the next, for a caller in C.
 
-import sorted
 import time { Date }
 import ./bulb { Bulb, BulbId }
 import ./canopy { Canopy }
@@ -310,8 +309,7 @@ export fn Garden.cut_leaves(edit self, id: BulbId, count: Int) fails Problem {
 // Digs up every living bulb in an area, sorts them, and puts them in the shed. A plant that's still
 // in leaf stops earning, and yields the daughters that it can afford so far.
 export fn Garden.lift(edit self, area: Area) -> Harvest fails Problem {
-  // That's a sorted map's limit of 2^48 entries, and memory would run out first.
-  claim never panics except [sorted.SortedMap.count_one_more]
+  claim never panics
   claim record_rules.keeps_records(old @bulbs, @bulbs)
   claim @today == old @today and record_rules.gains_no_cold_or_food(old @bulbs, @bulbs)
   claim descent_rules.adds_only_daughters(old @bulbs, @bulbs)
