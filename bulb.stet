@@ -92,7 +92,7 @@ pub fn Bulb.bought(variety: Variety, weight: Milligrams, label_days: Int?, today
   if label_days is some(days) and not 1 <= days <= 365 { fail :bad_cold }
 
   // No bulb can be waiting in summer, and an uncooled one of May is taken to be for the autumn too.
-  is_resting = season_of(today) is :summer or today.month == 5 and label_days is none
+  is_resting = if label_days is none { 5 <= today.month <= 8 } else { season_of(today) is :summer }
   stage: Stage = if is_resting { :resting } else { :waiting }
   Bulb { variety, weight, reserves: weight, stage, cold_days: label_days else 0 }
 }
