@@ -1,3 +1,4 @@
+import crc
 import time { Date }
 import ../bulb { BulbId }
 import ../spot { Area, Spot }
@@ -89,3 +90,12 @@ pub fn one_bulb_garden() -> Garden { garden_of([Spot { x: -20, y: 30, depth: 15 
 
 // Just the spot of that garden's bulb.
 pub const one_bulb_bed = Area { min_x: -20, min_y: 30, max_x: -20, max_y: 30 }
+
+// Ends some lines with their checksum, as a save does.
+pub fn with_checksum(body: Str) -> Text { "{body}end {Int(crc.crc32(0, body)).hex(8)}\n" }
+
+// Replaces some text in a save wherever it appears, and works out the checksum again.
+pub fn edited(save: Str, before: Str, after: Str) -> Text {
+  expect save.contains(before)
+  with_checksum(save[..save.size - "end 00000000\n".size].replace(before, after))
+}

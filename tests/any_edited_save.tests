@@ -4,8 +4,7 @@ import ../spot { Area }
 import ../tulips { Garden }
 import ../variety { Variety }
 import ../weather { Weather }
-import ./helpers { favorite, october_garden, pass_season, spot_at }
-import ./saves { edited }
+import ./helpers { edited, favorite, october_garden, pass_season, spot_at }
 
 const values = [
   "", "-9223372036854775808", "-1", "0", "1", "2", "4", "100", "274", "1000", "11999", "100000",

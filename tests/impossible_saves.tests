@@ -1,41 +1,9 @@
-import ../tulips { Bloom, Garden, Harvest }
-import ./helpers {
-  date, daughter_weights, favorite, one_bulb_bed, one_bulb_garden, pass_season, pass_until, spot_at,
-}
-import ./saves { edited, empty_save, summer_save, winter_save }
+// Saves that are in the right form, but whose records no garden could have. limits.tests has the
+// limits on a single record.
 
-test "an empty garden loads with its date, and numbers its first bulb 0" {
-  var garden = Garden.load(empty_save)
-  expect garden.date() == date(2027, 10, 15) and garden.records().is_empty()
-  expect garden.buy(favorite, 35_000) == 0
-}
-
-test "a loaded garden has its flowers, its families and its bulbs to lift" {
-  var garden = Garden.load(summer_save)
-  expect garden.save() == summer_save
-  expect garden.blooms(2028) == [Bloom { bulb: 0, date: date(2028, 3, 28) }]
-  expect garden.family_tree(0).map(relative => relative.bulb) == [0, 1, 2, 3]
-  expect garden.lift(one_bulb_bed) == Harvest { display: [1], growing_on: [2, 3] }
-  expect garden.buy(favorite, 35_000) == 4
-}
-
-test "saving and loading on every morning of the season changes nothing" {
-  var garden = one_bulb_garden()
-  for day in 0..260 {
-    garden = Garden.load(garden.save())
-    pass_season(edit garden, day, day + 1)
-  }
-
-  expect garden.save() == summer_save
-}
-
-test "a half-chilled bulb that's loaded from the shed keeps its cold" {
-  var garden = Garden.load(winter_save)
-  garden.plant(0, spot_at(0))
-  pass_season(edit garden, 97)
-  expect garden.record(0).bloom == date(2028, 3, 28)
-  expect daughter_weights(garden, 0) == [32_186, 10_057, 8046]
-}
+import ../tulips { Garden }
+import ./helpers { edited, one_bulb_garden, pass_season, pass_until }
+import ./version_1_saves { summer_save, winter_save }
 
 test "a load gives the first problem that applies" {
   impossible = edited(summer_save, "32186", "32187")

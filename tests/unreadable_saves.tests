@@ -1,11 +1,8 @@
-import time { Date }
-import ../bulb { Bulb }
-import ../save_file { read, write }
-import ./saves { edited, empty_save, summer_save, winter_save }
+// Bytes that aren't a save, are of a newer version, or are damaged.
 
-test "any records read back as they were written" (today: Date, bulbs: List<Bulb>) {
-  expect read(write(today, bulbs)) == (today, bulbs)
-}
+import ../save_file { read }
+import ./helpers { edited, with_checksum }
+import ./version_1_saves { empty_save, summer_save, winter_save }
 
 test "bytes without a save's first line aren't a save" {
   expect read(each("", "hello\n", "tulip garden 1", "tulip garden 2")) fails :not_a_save
@@ -79,10 +76,10 @@ test "a save that's cut short is refused" {
   }
 }
 
-test "a save that's added to is refused" (byte: u8, more: List<u8>) {
+test "a save with bytes added at its end is refused" (byte: u8, more: List<u8>) {
   expect read(concat([summer_save, [byte], more])) fails :damaged_save
   expect read(summer_save + summer_save) fails :damaged_save
-  expect read(edited(summer_save + "end 00000000\n", "end 5f", "end 5f")) fails :damaged_save
+  expect read(with_checksum(summer_save)) fails :damaged_save
 }
 
 test "a save that's changed in any one byte is refused" {
