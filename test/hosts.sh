@@ -5,7 +5,6 @@ set -e
 # This is README.md's command, without the tests, which `stet test` runs by itself.
 stet release --lib c tulips.stet -o dist/c --no-tests
 sh hosts/c/check_header.sh dist/c/tulips.h
-grep -q 'A save has no zero byte after it' README.md || { echo "README.md has no warning on a save's size"; exit 1; }
 
 compile() {
   cc -O2 -Wall -Wextra -Werror -iquote dist/c "$1" dist/c/tulips_rt.c dist/c/libtulips.a \

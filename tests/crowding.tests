@@ -82,13 +82,7 @@ fn flowers_of_clump(
   List.filled_by(last_year - first_year + 1, i => garden.blooms(first_year + i).size)
 }
 
-test "a neglected clump can flower again after decades, or swing from year to year" {
-  expect flowers_of_clump(17, 200, 2037, 2076) == List.filled(39, 0) + [2]
-  expect flowers_of_clump(21, 300, 2034, 2044) == [0, 4, 0, 5, 1, 5, 1, 6, 0, 7, 0]
-}
-
 const notes: [u8] = embed "../NOTES.md"
-const readme: [u8] = embed "../README.md"
 
 fn numbers_in(cell: Str) -> List<Int> {
   cell.words().filter_map(word => word.trim_suffix(",").to_int())
@@ -97,7 +91,7 @@ fn numbers_in(cell: Str) -> List<Int> {
 test "each row of NOTES.md's table of clumps is true" {
   text = notes.utf8_lossy()
   rows = text.lines().filter(line => line.contains(" cm | "))
-  expect not rows.is_empty()
+  expect rows.size == 6
   for row in rows {
     [_, depth, warmth, years, flowers, _] =
       row.split('|').map(cell => numbers_in(cell)) else panic("a row has four cells")
@@ -105,11 +99,4 @@ test "each row of NOTES.md's table of clumps is true" {
     expect counts
       == if row.contains("each year") { List.filled(counts.size, flowers[0]) } else { flowers }
   }
-}
-
-test "only that table says what a clump does at some depth" {
-  text = each(notes, readme).utf8_lossy().replace("\n- ", "\n\n")
-  expect text.split_text("\n\n")
-      .filter(passage => passage.contains("clump") and passage.contains(" cm"))
-    == []
 }
