@@ -3,37 +3,7 @@
 #include <stdlib.h>
 #include <string.h>
 #include <time.h>
-#include "expect.h"
-#include "tulips.h"
-
-static const tulips_Variety favorite = {
-  .tag = 7, .flowering_weight = 15000, .cold_days = 98, .warmth_to_bloom = 300, .max_offsets = 2,
-};
-
-static tulips_Garden new_garden(int year, int month, int day) {
-  tulips_GardenOrProblem made = tulips_Garden_new(year, month, day);
-  EXPECT(made.kind == tulips_GardenOrProblem_ok);
-  return made.ok;
-}
-
-// Makes a garden in which bulb 0 has just been planted.
-static void begin(tulips_Garden *garden) {
-  *garden = new_garden(2027, 10, 15);
-  tulips_IntOrProblem bought = tulips_Garden_buy(garden, &favorite, 35000);
-  EXPECT(bought.kind == tulips_IntOrProblem_ok && bought.ok == 0);
-  tulips_Spot spot = {.x = 10, .y = 20, .depth = 15};
-  EXPECT(tulips_Garden_plant(garden, 0, &spot).kind == tulips_NothingOrProblem_ok);
-}
-
-// Passes days that are 5 °C from November to February, and 13 °C otherwise.
-static void pass_days(tulips_Garden *garden, int days) {
-  for (int day = 0; day < days; day++) {
-    int64_t month = tulips_Garden_date(garden).month;
-    bool is_winter = month >= 11 || month <= 2;
-    tulips_Weather weather = {.outdoors = is_winter ? 50 : 130, .shed = 170, .sunshine = 360};
-    EXPECT(tulips_Garden_pass_day(garden, &weather).kind == tulips_NothingOrProblem_ok);
-  }
-}
+#include "gardens.h"
 
 static void test_bloom_dates(void) {
   tulips_Garden garden;
@@ -107,32 +77,13 @@ static void test_family_tree(void) {
   tulips_drop_Garden(&garden);
 }
 
-// Saves a garden, frees it, and loads it again.
-static void reload(tulips_Garden *garden) {
-  tulips_Text save = tulips_Garden_save(garden);
-  tulips_drop_Garden(garden);
-  tulips_GardenOrProblem loaded = tulips_Garden_load((tulips_Bytes){(const uint8_t *)save.data, save.size});
-  tulips_drop_Text(&save);
-  EXPECT(loaded.kind == tulips_GardenOrProblem_ok);
-  *garden = loaded.ok;
-}
-
-static bool have_the_same_save(const tulips_Garden *one, const tulips_Garden *other) {
-  tulips_Text a = tulips_Garden_save(one), b = tulips_Garden_save(other);
-  bool is_same = a.size == b.size && memcmp(a.data, b.data, a.size) == 0;
-  tulips_drop_Text(&a);
-  tulips_drop_Text(&b);
-  return is_same;
-}
-
 static void test_a_cooled_bulb(void) {
   tulips_Garden garden = new_garden(2028, 1, 1);
   tulips_IntOrProblem bought = tulips_Garden_buy_cooled(&garden, &favorite, 35000, 366);
   EXPECT(bought.kind == tulips_IntOrProblem_failed && bought.failed == tulips_Problem_bad_cold);
   bought = tulips_Garden_buy_cooled(&garden, &favorite, 35000, 63);
   EXPECT(bought.kind == tulips_IntOrProblem_ok && bought.ok == 0);
-  tulips_Spot spot = {.x = 0, .y = 0, .depth = 15};
-  EXPECT(tulips_Garden_plant(&garden, 0, &spot).kind == tulips_NothingOrProblem_ok);
+  plant(&garden, 0, (tulips_Spot){.x = 0, .y = 0, .depth = 15});
   pass_days(&garden, 182);
   reload(&garden);
 
@@ -276,22 +227,18 @@ static void test_no_number_stops_a_call(void) {
   }
 }
 
-// Plants the heaviest bulbs in rows of 250 from the garden's far corner, gives them three years of
+// Plants the heaviest bulbs in rows of 250 in the garden's far corner, gives them three years of
 // the longest and brightest springs, and lifts everything.
 static void test_large_field(int bulbs, int spacing) {
   tulips_Garden garden = new_garden(2027, 10, 15);
   tulips_Variety giant = {.tag = INT64_MIN, .flowering_weight = 1, .warmth_to_bloom = 1000, .max_offsets = 5};
-  for (int id = 0; id < bulbs; id++) {
-    EXPECT(tulips_Garden_buy(&garden, &giant, tulips_max_bought_weight).kind == tulips_IntOrProblem_ok);
-    tulips_Spot spot = {.x = 10000000 - id % 250 * spacing, .y = -10000000 + id / 250 * spacing, .depth = 1};
-    EXPECT(tulips_Garden_plant(&garden, id, &spot).kind == tulips_NothingOrProblem_ok);
-  }
+  Field field = {.columns = 250, .spacing = spacing, .first = {.x = 10000000 - 249 * spacing, .y = -10000000, .depth = 1}};
+  plant_field(&garden, field, bulbs, giant, tulips_max_bought_weight);
 
   for (int day = 0; day < 3 * 365; day++) {
     tulips_Date today = tulips_Garden_date(&garden);
     int64_t outdoors = today.month == 2 && today.day <= 2 ? 600 : 80;
-    tulips_Weather weather = {.outdoors = outdoors, .shed = -900, .sunshine = 1440};
-    EXPECT(tulips_Garden_pass_day(&garden, &weather).kind == tulips_NothingOrProblem_ok);
+    pass_day(&garden, (tulips_Weather){.outdoors = outdoors, .shed = -900, .sunshine = 1440});
   }
 
   tulips_BloomList blooms = tulips_Garden_blooms(&garden, 2028);
@@ -318,23 +265,20 @@ static void test_a_line_of_five_centuries(void) {
 }
 
 // Only a plant's own shade keeps a line's weights from overflowing. It limits a day to 3,900 mg, and so
-// a spring to 714 g. A mother keeps at most half of her own weight, so no bulb can reach twice that.
+// a spring to 705,900 mg. A mother keeps at most half of her own weight, so no bulb can pass twice that.
 static void test_the_best_fed_line_stops_growing(void) {
   tulips_Garden garden = new_garden(2027, 10, 15);
   tulips_Variety giant = {.flowering_weight = tulips_max_bought_weight, .cold_days = 365, .warmth_to_bloom = 1000};
-  tulips_Spot spot = {.x = 0, .y = 0, .depth = 1};
-  EXPECT(tulips_Garden_buy(&garden, &giant, tulips_max_bought_weight).kind == tulips_IntOrProblem_ok);
-  EXPECT(tulips_Garden_plant(&garden, 0, &spot).kind == tulips_NothingOrProblem_ok);
+  plant(&garden, buy(&garden, giant, tulips_max_bought_weight), (tulips_Spot){.x = 0, .y = 0, .depth = 1});
   for (int day = 0; day < 200 * 365; day++) {
     tulips_Date today = tulips_Garden_date(&garden);
     int64_t outdoors = today.month == 2 && today.day <= 4 ? 600 : 1;
-    tulips_Weather weather = {.outdoors = outdoors, .shed = 170, .sunshine = 1440};
-    EXPECT(tulips_Garden_pass_day(&garden, &weather).kind == tulips_NothingOrProblem_ok);
+    pass_day(&garden, (tulips_Weather){.outdoors = outdoors, .shed = 170, .sunshine = 1440});
   }
 
   tulips_BulbSlice bulbs = tulips_Garden_records(&garden);
   EXPECT(bulbs.size == 201);
-  for (size_t id = 0; id < bulbs.size; id++) EXPECT(900000 < bulbs.data[id].weight && bulbs.data[id].weight < 1428000);
+  for (size_t id = 0; id < bulbs.size; id++) EXPECT(900000 < bulbs.data[id].weight && bulbs.data[id].weight <= 1411800);
   reload(&garden);
   tulips_drop_Garden(&garden);
 }
@@ -342,19 +286,17 @@ static void test_the_best_fed_line_stops_growing(void) {
 // These compare processor time, and allow for a busy machine and a coarse clock.
 static bool is_about_as_quick(clock_t time, clock_t usual) { return time <= 4 * usual + CLOCKS_PER_SEC / 50; }
 
-static void plant_in_bed(tulips_Garden *garden, int64_t id, int place) {
-  tulips_Spot spot = {.x = 12 * place, .y = 0, .depth = 15};
-  EXPECT(tulips_Garden_plant(garden, id, &spot).kind == tulips_NothingOrProblem_ok);
-}
+// A bed is one row of 100 places.
+static Field bed(void) { return rows_of(100, 12, 0); }
 
 // Each autumn, lifts a bed and plants 100 of its display bulbs again.
 static clock_t time_years_of_a_bed(tulips_Garden *garden, int years) {
   clock_t start = clock();
-  tulips_Area bed = {.min_x = 0, .min_y = 0, .max_x = 1200, .max_y = 100};
+  tulips_Area whole_bed = {.min_x = 0, .min_y = 0, .max_x = 1200, .max_y = 100};
   for (int year = 0; year < years; year++) {
     pass_days(garden, 365);
-    tulips_Harvest harvest = tulips_Garden_lift(garden, &bed).ok;
-    for (size_t i = 0; i < harvest.display.size && i < 100; i++) plant_in_bed(garden, harvest.display.data[i], i);
+    tulips_Harvest harvest = tulips_Garden_lift(garden, &whole_bed).ok;
+    for (size_t i = 0; i < harvest.display.size && i < 100; i++) plant(garden, harvest.display.data[i], spot_in(bed(), i));
     tulips_drop_Harvest(&harvest);
   }
   return clock() - start;
@@ -362,7 +304,7 @@ static clock_t time_years_of_a_bed(tulips_Garden *garden, int years) {
 
 static void test_an_old_bed_is_as_quick_as_a_young_one(void) {
   tulips_Garden garden = new_garden(2027, 10, 15);
-  for (int i = 0; i < 100; i++) plant_in_bed(&garden, tulips_Garden_buy(&garden, &favorite, 35000).ok, i);
+  plant_field(&garden, bed(), 100, favorite, 35000);
   clock_t young = time_years_of_a_bed(&garden, 5);
   time_years_of_a_bed(&garden, 140);
   clock_t old = time_years_of_a_bed(&garden, 5);
@@ -378,7 +320,7 @@ static clock_t time_a_busy_year(tulips_Garden *garden) {
   tulips_Area corner = {.min_x = 0, .min_y = 0, .max_x = 0, .max_y = 100};
   int64_t first = tulips_Garden_records(garden).size;
   for (int day = 0; day < 365; day++) {
-    plant_in_bed(garden, tulips_Garden_buy(garden, &favorite, 35000).ok, day % 10);
+    plant(garden, buy(garden, favorite, 35000), spot_in(bed(), day % 10));
     int64_t id = first + day / 2;
     EXPECT(tulips_Garden_record(garden, id).kind == tulips_BulbOrProblem_ok);
     tulips_Garden_cut_flower(garden, id);
@@ -395,7 +337,7 @@ static clock_t time_a_busy_year(tulips_Garden *garden) {
 // Returns a garden in October, whose bulbs all died in the shed at the end of May.
 static tulips_Garden garden_of_the_dead(int bulbs) {
   tulips_Garden garden = new_garden(2027, 4, 30);
-  for (int i = 0; i < bulbs; i++) tulips_Garden_buy(&garden, &favorite, 35000);
+  for (int i = 0; i < bulbs; i++) buy(&garden, favorite, 35000);
   pass_days(&garden, 168);
   tulips_BulbSlice dead = tulips_Garden_records(&garden);
   for (int i = 0; i < bulbs; i++) EXPECT(dead.data[i].stage == tulips_Stage_missed_spring);
@@ -415,7 +357,7 @@ static void test_the_dead_slow_no_loaded_or_copied_garden(void) {
   tulips_Garden_copy(&loaded, &copied);
 
   // A copy has no spare room, so its first new bulb may move all of its records, once.
-  EXPECT(tulips_Garden_buy(&copied, &favorite, 35000).kind == tulips_IntOrProblem_ok);
+  buy(&copied, favorite, 35000);
   clock_t usual = time_a_busy_year(&young);
   EXPECT(is_about_as_quick(time_a_busy_year(&loaded), usual));
   EXPECT(is_about_as_quick(time_a_busy_year(&copied), usual));
@@ -424,13 +366,18 @@ static void test_the_dead_slow_no_loaded_or_copied_garden(void) {
   tulips_drop_Garden(&copied);
 }
 
+// Returns a field of an early variety that was planted on 1 February, after so many hot days.
+static tulips_Garden grow_field(Field field, int plants, int64_t weight, int64_t max_offsets, int days) {
+  tulips_Garden garden = new_garden(2028, 2, 1);
+  tulips_Variety early = {.flowering_weight = 15000, .warmth_to_bloom = 1, .max_offsets = max_offsets};
+  plant_field(&garden, field, plants, early, weight);
+  for (int day = 0; day < days; day++) pass_day(&garden, (tulips_Weather){.outdoors = 600, .shed = 170, .sunshine = 360});
+  return garden;
+}
+
 // Times a copy, a save and a load of a field in which each mother has left five daughters.
 static clock_t time_keeping_a_field(int mothers) {
-  tulips_Garden garden = new_garden(2028, 2, 1), copied;
-  tulips_Variety splitter = {.flowering_weight = 15000, .warmth_to_bloom = 1, .max_offsets = 4};
-  for (int i = 0; i < mothers; i++) plant_in_bed(&garden, tulips_Garden_buy(&garden, &splitter, 500000).ok, i);
-  tulips_Weather hot = {.outdoors = 600, .shed = 170, .sunshine = 360};
-  for (int day = 0; day < 16; day++) tulips_Garden_pass_day(&garden, &hot);
+  tulips_Garden garden = grow_field(rows_of(mothers, 12, 0), mothers, 500000, 4, 16), copied;
   EXPECT(tulips_Garden_records(&garden).size == 6 * (size_t)mothers);
 
   clock_t start = clock();
@@ -454,23 +401,18 @@ static tulips_Harvest lift_around(tulips_Garden *garden, tulips_Spot spot, int64
   return lifted.ok;
 }
 
-static tulips_Spot in_rows(int64_t n) { return (tulips_Spot){.x = n % 400 * 12, .y = n / 400 * 12, .depth = 15}; }
-
 static void test_lifting_100000_plants_one_by_one_takes_seconds(void) {
   enum { PLANTS = 100000 };
   tulips_Garden gardens[2] = {new_garden(2027, 10, 15)};
-  for (int n = 0; n < PLANTS; n++) {
-    tulips_Spot spot = in_rows(n);
-    tulips_Garden_plant(&gardens[0], tulips_Garden_buy(&gardens[0], &favorite, 35000).ok, &spot);
-  }
-
+  Field field = rows_of(400, 12, 0);
+  plant_field(&gardens[0], field, PLANTS, favorite, 35000);
   pass_days(&gardens[0], 260);
   tulips_Garden_copy(&gardens[0], &gardens[1]);
   for (int is_backward = 0; is_backward < 2; is_backward++) {
     clock_t start = clock();
     for (int i = 0; i < PLANTS; i++) {
       int n = is_backward ? PLANTS - 1 - i : i;
-      tulips_Harvest harvest = lift_around(&gardens[is_backward], in_rows(n), 0);
+      tulips_Harvest harvest = lift_around(&gardens[is_backward], spot_in(field, n), 0);
       EXPECT(harvest.display.size == 1 && harvest.display.data[0] == PLANTS + 3 * n && harvest.growing_on.size == 2);
       EXPECT(harvest.growing_on.data[0] == PLANTS + 3 * n + 1 && harvest.growing_on.data[1] == PLANTS + 3 * n + 2);
       tulips_drop_Harvest(&harvest);
@@ -481,44 +423,29 @@ static void test_lifting_100000_plants_one_by_one_takes_seconds(void) {
   }
 }
 
-// Plants stand in rows of `columns`, and each row begins `slant` cm further along x than the last.
-typedef struct { int64_t columns, spacing, slant; } Field;
-
-static tulips_Spot spot_in(Field field, int64_t n) {
-  int64_t row = n / field.columns;
-  return (tulips_Spot){.x = n % field.columns * field.spacing + row * field.slant, .y = row * field.spacing, .depth = 15};
-}
-
 typedef enum { AS_GROWN, LOADED, COPIED } Origin;
 
-// Returns a field that was planted on 1 February, after so many hot days.
-static tulips_Garden grow_field(Field field, int plants, int days, Origin origin) {
-  tulips_Garden garden = new_garden(2028, 2, 1), copied;
-  tulips_Variety early = {.flowering_weight = 15000, .warmth_to_bloom = 1, .max_offsets = 2};
-  for (int n = 0; n < plants; n++) {
-    tulips_Spot spot = spot_in(field, n);
-    tulips_Garden_plant(&garden, tulips_Garden_buy(&garden, &early, 35000).ok, &spot);
-  }
-
-  tulips_Weather hot = {.outdoors = 600, .shed = 170, .sunshine = 360};
-  for (int day = 0; day < days; day++) tulips_Garden_pass_day(&garden, &hot);
+// Returns the garden itself, or else frees it and returns one that was loaded or copied from it.
+static tulips_Garden with_origin(Origin origin, tulips_Garden garden) {
   if (origin == LOADED) reload(&garden);
   if (origin != COPIED) return garden;
+  tulips_Garden copied;
   tulips_Garden_copy(&garden, &copied);
   tulips_drop_Garden(&garden);
   return copied;
 }
 
 // In a scattered order, lifts the ground around each plant and puts one of its bulbs back. Then lifts
-// the whole garden, and that bare ground once more for each plant. It frees the garden.
-static clock_t time_picking_over(tulips_Garden garden, Field field, int plants) {
+// the whole garden, and that bare ground once more for each plant. The field first grows for so many days.
+static clock_t time_picking_over(Field field, int plants, int days, Origin origin) {
+  tulips_Garden garden = with_origin(origin, grow_field(field, plants, 35000, 2, days));
   clock_t start = clock();
   for (int64_t i = 0; i < plants; i++) {
     tulips_Spot spot = spot_in(field, i * 7919 % plants);
     tulips_Harvest harvest = lift_around(&garden, spot, field.spacing / 2);
     EXPECT(harvest.display.size + harvest.growing_on.size > 0);
     int64_t id = harvest.display.size > 0 ? harvest.display.data[0] : harvest.growing_on.data[0];
-    EXPECT(tulips_Garden_plant(&garden, id, &spot).kind == tulips_NothingOrProblem_ok);
+    plant(&garden, id, spot);
     tulips_drop_Harvest(&harvest);
   }
 
@@ -535,14 +462,16 @@ static clock_t time_picking_over(tulips_Garden garden, Field field, int plants) 
 
 static void test_the_rest_of_a_field_slows_no_lift(void) {
   // A block, a single row, a single column, a diagonal, and plants that are 100 m apart.
-  static const Field fields[] = {{100, 12, 0}, {20000, 12, 0}, {1, 12, 0}, {1, 12, 12}, {100, 10000, 0}};
+  const Field fields[] = {
+    rows_of(100, 12, 0), rows_of(20000, 12, 0), rows_of(1, 12, 0), rows_of(1, 12, 12), rows_of(100, 10000, 0),
+  };
   // The plants are then waiting, in leaf, and replaced by their daughters.
   static const int days[] = {0, 5, 16};
   for (size_t f = 0; f < sizeof fields / sizeof fields[0]; f++) {
     for (size_t d = 0; d < sizeof days / sizeof days[0]; d++) {
       for (Origin origin = AS_GROWN; origin <= COPIED; origin++) {
-        clock_t small = time_picking_over(grow_field(fields[f], 1000, days[d], origin), fields[f], 1000);
-        clock_t large = time_picking_over(grow_field(fields[f], 20000, days[d], origin), fields[f], 20000);
+        clock_t small = time_picking_over(fields[f], 1000, days[d], origin);
+        clock_t large = time_picking_over(fields[f], 20000, days[d], origin);
         EXPECT(is_about_as_quick(large, 20 * small));
       }
     }

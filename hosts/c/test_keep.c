@@ -7,8 +7,7 @@
 #include <sys/stat.h>
 #include <sys/wait.h>
 #include <unistd.h>
-#include "expect.h"
-#include "tulips.h"
+#include "gardens.h"
 
 static const char *program;
 
@@ -19,15 +18,10 @@ static void start_afresh(void) { shell("rm -rf home && mkdir -p home/store"); }
 
 // Saves rows of bulbs that were planted on 15 October 2027.
 static void write_garden(const char *path, int rows, int columns) {
-  tulips_Garden garden = tulips_Garden_new(2027, 10, 15).ok;
-  tulips_Variety variety = {
-    .tag = 1, .flowering_weight = 15000, .cold_days = 98, .warmth_to_bloom = 300, .max_offsets = 2,
-  };
-  for (int i = 0; i < rows * columns; i++) {
-    tulips_Spot spot = {.x = i % columns * 12, .y = i / columns * 12, .depth = 15};
-    int64_t id = tulips_Garden_buy(&garden, &variety, 35000).ok;
-    EXPECT(tulips_Garden_plant(&garden, id, &spot).kind == tulips_NothingOrProblem_ok);
-  }
+  tulips_Garden garden = new_garden(2027, 10, 15);
+  tulips_Variety tagged = favorite;
+  tagged.tag = 1;
+  plant_field(&garden, rows_of(columns, 12, 0), rows * columns, tagged, 35000);
 
   tulips_Text save = tulips_Garden_save(&garden);
   FILE *file = fopen(path, "wb");
