@@ -16,8 +16,10 @@ readme_program() {
   sed -n "/^## $1\$/,\$p" README.md | awk '/^```$/ { exit } is_code { print } /^```c$/ { is_code = 1 }'
 }
 
-compile hosts/c/test.c
-dist/test
+for suite in test_calls test_extremes test_timings; do
+  compile "hosts/c/$suite.c"
+  "dist/$suite"
+done
 
 compile hosts/c/demo.c
 dist/demo > dist/demo.txt
