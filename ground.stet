@@ -101,12 +101,7 @@ fn Ground.take_unfiled(edit self, bulbs: [Bulb], first_living: Size) -> List<Bul
 
   var unfiled = replace(edit @replanted, [])
   first_new = max(@first_unfiled, first_living)
-  for id in first_new..bulbs.size {
-    invariant are_new_to(@places, unfiled) and every other in unfiled { 0 <= other < id }
-    invariant every other in 0..id { unfiled.has(other) or is_filed(@places, bulbs[other], other) }
-
-    unfiled.push(id)
-  }
+  for id in first_new..bulbs.size { unfiled.push(id) }
 
   @first_unfiled = bulbs.size
   unfiled
@@ -136,10 +131,8 @@ fn list_or_file(
 
   proof no_more_places_than_bulbs(places, unfiled, bulbs)
   for at, id in unfiled {
+    // The map has room for every bulb that's still to come.
     invariant places.is_valid() and places.size + unfiled.size - at <= bulbs.size
-    invariant are_true(places, bulbs)
-    invariant every entry in places.entries() { not is_place_in(entry.key, area) }
-    invariant every found in ids { 0 <= found < bulbs.size }
     invariant every other, bulb in bulbs {
       unfiled[at..].has(other) or is_listed_or_filed(ids, places, bulb, other, area)
     }

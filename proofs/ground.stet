@@ -9,6 +9,5 @@ proof fn no_more_places_than_bulbs(places: SortedMap<Place, ()>, unfiled: [BulbI
   claim places.size + unfiled.size <= bulbs.size
 
   spec filed = places.entries().map(entry => entry.key.2)
-  prove filed.all_distinct(id => id)
   pigeonhole_in_range(filed + unfiled, id => id, 0, bulbs.size)
 }

@@ -132,9 +132,6 @@ proof fn a_share_is_no_more_than_the_whole(bulbs: [Bulb], id: Int, mother: Int) 
   claim 300 <= bulbs[id].weight <= bulbs[mother].reserves + bulbs[mother].earnings
 
   spec food = bulbs[mother].reserves + bulbs[mother].earnings
-  prove descent_rules.has_one_mother(bulbs, id)
-    and food_rules.has_her_share(bulbs, id)
-    and food_rules.has_a_fair_weight(bulbs, id)
   food_rules.more_food_leaves_more(food, food, bulbs[mother].daughter_count - 1)
 }
 

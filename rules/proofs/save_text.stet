@@ -157,6 +157,7 @@ proof fn checksum_shows_a_change(body: [u8], other_body: [u8], at: Int) {
   last_line_tells_the_checksum(body, other_body)
   if other == save.with_item_at(at, other[at]) {
     if at < body.size {
+      // The changed byte is in the body.
       prove other_body == body.with_item_at(at, other[at])
 
       // The two have the same last line, but no change of one byte keeps a CRC-32.
@@ -175,7 +176,7 @@ pub proof fn no_save_is_a_damaged_copy(
   spec other = save_of(other_day, others)
   claim not is_damaged_copy(other, save)
 
-  // It isn't the save added to.
+  // It isn't the save with more at its end.
   no_save_extends_another(today, bulbs, other_day, others)
 
   // It isn't the save cut short.
