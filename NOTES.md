@@ -42,8 +42,8 @@
 - A dormant bulb burns a thousandth of its reserves each day, in the ground or in the shed.
 - A planted bulb sprouts after 100 degree-days above 0 °C, and 5 more for each cm of depth, counted
   from 1 February. It needs twice that while it's short of cold.
-- A bulb that's still waiting once the weather of 31 May has been passed dies, even in the shed. That
-  day counts for it as usual. From the morning of 1 June it's in no pile, and can't be planted.
+- A bulb that's still waiting once the weather of 31 May has been passed dies, even in the shed. It
+  still gets that day's cold and warmth, and may sprout on it.
 - The soil is taken to be as warm as the air. Frost, rain and disease harm nothing.
 - The shoot costs 40 mg for each cm of depth, and a bulb that can't pay dies. Half of the rest goes
   to leaves, and half of what remains to any flower. Amounts are rounded down.

@@ -164,7 +164,8 @@ export fn Garden.load(bytes: [u8]) -> Garden fails Problem {
   garden
 }
 
-// Returns a second garden in the same state. Nothing that's done to one affects the other.
+// Returns a second garden in the same state. Nothing that's done to one affects the other. In C,
+// the result has to hold no garden yet: copying over a live one leaks it, and onto itself aborts.
 export fn Garden.copy(self) -> Garden {
   claim never panics
   claim identical(result, self)

@@ -27,7 +27,7 @@ diff test/demo.txt dist/demo.txt
 grep -A4 '^    Flowers from five bulbs' README.md | cut -c5- > dist/table.txt
 head -5 dist/demo.txt | diff dist/table.txt -
 
-readme_program 'Call it' > dist/first.c
+readme_program 'Grow a bulb' > dist/first.c
 compile dist/first.c
 test "$(dist/first)" = '1 for display, 2 to grow on'
 
